@@ -1,0 +1,18 @@
+# Notes
+
+## Open questions
+- **Which explanation is returned when several cost the same?** The spec doesn't say. It's the one
+  that cuts off the least, so a node is blamed only if every cheapest explanation has it out. When
+  believing an outage report costs exactly what doubting it does, the report is doubted, and the
+  node that would explain it is listed as an alternative.
+- **What should contradictory certain reports do besides be named?** No explanation can honor them
+  all, so the call fails and gives no diagnosis, even for other parts of the tree.
+
+## Rules that always hold
+1. No explanation costs less than the one I'm given, and the cost I'm told is its real cost.
+2. A report that I marked certain is never overruled.
+3. If my certain reports contradict each other, I'm told which ones. Otherwise I get an answer.
+4. No suspected fault lies beneath another.
+5. Every outage report is either explained by a suspected fault or listed as doubted.
+6. I'm told of every other node that would explain the reports equally well, and of no node that
+   wouldn't.
