@@ -16,3 +16,6 @@
 5. Every outage report is either explained by a suspected fault or listed as doubted.
 6. I'm told of every other node that would explain the reports equally well, and of no node that
    wouldn't.
+
+## Other rules
+- Names are compared byte for byte, so "Well" and "well" are different nodes.
