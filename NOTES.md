@@ -19,3 +19,5 @@
 
 ## Other rules
 - Names are compared byte for byte, so "Well" and "well" are different nodes.
+- A report about a node that isn't in the tree fails the call. It's never skipped.
+- The same report given twice counts twice.

@@ -2,8 +2,10 @@
 
 pub module
 
+import ./core/certainty { Certainties }
 import ./core/order
-import ./core/problem { Link }
+import ./core/problem { Evidence, Link, Problem }
+import ./core/solver { Solution }
 
 // How reluctant you are to believe something: a whole number from 0 up, in any unit.
 pub type Cost = problem.Cost
@@ -80,4 +82,135 @@ fn parent_row(node: Node, row_named: Map<Text, Size>) -> Size? fails TreeError {
   parent = try node.parent
   row = row_named.get(parent) else fail :unknown_parent(node.name, parent)
   row
+}
+
+// What someone says about a node. It can be any node, and a node can have any number of reports.
+pub data Report {
+  node: Text,
+  is_working: Bool,
+  doubt_cost: Cost?,  // A report that has none is certain.
+}
+
+pub fn working(node: Str, doubt_cost: Cost) -> Report {
+  Report { node, is_working: true, doubt_cost }
+}
+
+pub fn outage(node: Str, doubt_cost: Cost) -> Report {
+  Report { node, is_working: false, doubt_cost }
+}
+
+pub fn certainly_working(node: Str) -> Report {
+  Report { node, is_working: true, doubt_cost: none }
+}
+
+pub fn certain_outage(node: Str) -> Report { Report { node, is_working: false, doubt_cost: none } }
+
+// A report, by its index in the list that was given and the node that it's about.
+pub data Citation { index: Size, node: Text }
+
+// Two certain reports that can't both be true, since `working` is at or beneath `outage`.
+pub data Contradiction { outage: Citation, working: Citation }
+
+Contradiction is Shown {
+  fn text(self) -> Text {
+    "report {@outage.index} is certain that {@outage.node} is out, "
+      + "but report {@working.index} is certain that {@working.node} is working"
+  }
+}
+
+pub type ReportError =
+  | unknown_node(Citation)
+  | contradictory(List<Contradiction>)  // Every contradicted report is in at least one.
+
+ReportError is Shown {
+  fn text(self) -> Text {
+    match self {
+      :unknown_node(report) =>
+        "report {report.index} is about {report.node}, which isn't in the tree"
+      :contradictory(pairs) => pairs.map(pair => "{pair}").join("; ")
+    }
+  }
+}
+
+// Nodes and reports are listed in the order in which they were given.
+pub data Diagnosis {
+  cost: i128,  // The costs of the faults and of the doubted reports, added up.
+  faults: List<Fault>,
+  // Outage reports that no fault explains, and working ones that it denies.
+  doubted: List<Citation>,
+}
+
+pub data Fault {
+  node: Text,
+  customers: List<Text> = [],     // The customers that it cuts off, whether or not they called.
+  explains: List<Citation> = [],  // The outage reports at it or beneath it.
+}
+
+// The nodes that are suspected of having failed.
+pub fn Diagnosis.suspects(self) -> List<Text> { @faults.map(fault => fault.node) }
+
+// The customers who are probably affected, fault by fault.
+pub fn Diagnosis.affected(self) -> List<Text> { @faults.flat_map(fault => fault.customers) }
+
+// Returns the cheapest explanation that overrules no certain report. Of several that cost the same,
+// it's the one that cuts off the least.
+pub fn SupplyTree.diagnose(self, reports: [Report]) -> Diagnosis fails ReportError {
+  evidence = @locate(reports)
+  problem = Problem { links: @links, reports: evidence }
+  certain = Certainties.of(problem)
+  conflicts = certainty.conflicts(problem, certain)
+  if not conflicts.is_empty() {
+    fail :contradictory(conflicts.map(pair => Contradiction {
+      outage: cite(reports, pair.outage),
+      working: cite(reports, pair.working),
+    }))
+  }
+
+  solution = solver.solve(problem, certain)
+  Diagnosis {
+    cost: solution.cost,
+    faults: @faults_in(solution, reports, evidence),
+    doubted: solution.doubted.map(index => cite(reports, index)),
+  }
+}
+
+fn SupplyTree.locate(self, reports: [Report]) -> List<Evidence> fails ReportError {
+  var evidence = List<Evidence>()
+  for index, report in reports {
+    row = @row_named.get(report.node) else fail :unknown_node(cite(reports, index))
+    node = @position_of_row[row]
+    evidence.push(Evidence { node, is_working: report.is_working, doubt_cost: report.doubt_cost })
+  }
+
+  evidence
+}
+
+fn SupplyTree.faults_in(
+  self,
+  solution: Solution,
+  reports: [Report],
+  evidence: [Evidence],
+) -> List<Fault> {
+  var fault_at = Map<Size, Fault>()
+  for row, position in @position_of_row {
+    if solution.is_fault[position] { fault_at[position] = Fault { node: @nodes[row].name } }
+  }
+
+  for row, position in @position_of_row {
+    if @nodes[row].is_customer and solution.causes[position] is some(cause) {
+      fault_at[cause].customers.push(@nodes[row].name)
+    }
+  }
+
+  for index, report in evidence {
+    if not report.is_working and solution.causes[report.node] is some(cause) {
+      fault_at[cause].explains.push(cite(reports, index))
+    }
+  }
+
+  fault_at.values()
+}
+
+fn cite(reports: [Report], index: Size) -> Citation {
+  Citation { index, node: reports[index].node }
 }

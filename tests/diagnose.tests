@@ -1,0 +1,86 @@
+import faultfinder {
+  Citation, Diagnosis, Fault, Report, SupplyTree, certain_outage, certainly_working, customer,
+  equipment, outage, source, working,
+}
+import ./town { town }
+
+fn refusal(reports: [Report]) -> Text {
+  _ = town().diagnose(reports) catch e { return "{e}" }
+  "accepted"
+}
+
+test "no reports, no faults" {
+  expect town().diagnose([]) == Diagnosis { cost: 0, faults: [], doubted: [] }
+  expect SupplyTree([]).diagnose([]).cost == 0
+}
+
+test "one call points to the caller's own line" {
+  found = town().diagnose([outage("ann", 8)])
+  expect found.suspects() == ["ann"] and found.affected() == ["ann"] and found.cost == 6
+}
+
+test "two calls point to their main, and a silent neighbor is affected too" {
+  found = town().diagnose([outage("ann", 8), outage("bo", 8)])
+  explains = [Citation { index: 0, node: "ann" }, Citation { index: 1, node: "bo" }]
+  expect found.faults == [Fault { node: "north", customers: ["ann", "bo", "cy"], explains }]
+  expect found.cost == 10 and found.doubted == []
+}
+
+test "a weak outage report is doubted" {
+  found = town().diagnose([outage("dee", 5)])
+  expect found.faults == [] and found.doubted == [Citation { index: 0, node: "dee" }]
+}
+
+test "a weak working report is doubted, and a strong one splits the fault" {
+  calls = [outage("ann", 8), outage("bo", 8)]
+  weak = town().diagnose(calls + [working("cy", 1)])
+  expect weak.suspects() == ["north"] and weak.doubted == [Citation { index: 2, node: "cy" }]
+  expect town().diagnose(calls + [working("cy", 3)]).suspects() == ["ann", "bo"]
+}
+
+test "reports about one node add up" {
+  expect town().diagnose([outage("dee", 4), outage("dee", 4)]).suspects() == ["dee"]
+}
+
+test "a fault beneath another isn't suspected" {
+  found = town().diagnose([certain_outage("ann"), certain_outage("north")])
+  expect found.suspects() == ["north"] and found.faults[0].explains.size == 2
+}
+
+test "a certain report outweighs costs that add up past an Int" {
+  most = Int.max_value()
+  found = town().diagnose([certain_outage("north"), working("ann", most), working("bo", most)])
+  expect found.suspects() == ["north"] and found.cost == i128(most) * 2 + 10
+
+  cleared =
+    town().diagnose([certainly_working("ann"), outage("north", most), outage("plant", most)])
+  expect cleared.faults == [] and cleared.cost == i128(most) * 2
+}
+
+test "a customer can supply another, and a leaf needn't be a customer" {
+  tree = SupplyTree([
+    customer("barn", "farm", 9),
+    equipment("hydrant", "farm", 9),
+    customer("farm", "well", 2),
+    source("well", 9),
+  ])
+
+  expect tree.diagnose([outage("hydrant", 5)]).affected() == ["barn", "farm"]
+}
+
+test "contradictory certain reports are named" {
+  reports = [
+    certainly_working("bo"),
+    certain_outage("dee"),
+    certain_outage("north"),
+    certainly_working("north"),
+  ]
+  expect refusal(reports)
+    == "report 2 is certain that north is out, but report 0 is certain that bo is working; "
+      + "report 2 is certain that north is out, but report 3 is certain that north is working"
+}
+
+test "a report about an unknown node is refused" {
+  expect refusal([outage("ann", 1), working("zed", 1)])
+    == "report 1 is about zed, which isn't in the tree"
+}
