@@ -1,0 +1,140 @@
+// Compares the package with a model that tries every set of faults. The model is written from the
+// spec's words, and shares no code with the package.
+import faultfinder { Citation, Contradiction, Fault, Node, Report, ReportError, SupplyTree }
+import random
+
+data World { nodes: List<Node>, reports: List<Report> }
+
+// A forest of up to 7 nodes in any order. Costs are small, so that ties and zeros are common.
+fn random_world(seed: u64) -> World {
+  var rng = random.new(seed), nodes = List<Node>(), reports = List<Report>()
+  size = 1 + rng.below(7)
+  for n in 0..size {
+    parent: Text? = if n == 0 or rng.below(8) == 0 { none } else { "n{rng.below(n)}" }
+    nodes.push(Node {
+      name: "n{n}",
+      parent,
+      failure_cost: rng.below(5),
+      is_customer: rng.below(3) > 0,
+    })
+  }
+
+  rng.shuffle(edit nodes)
+  for _ in 0..rng.below(9) {
+    reports.push(Report {
+      node: "n{rng.below(size)}",
+      is_working: rng.below(3) == 0,
+      doubt_cost: if rng.below(4) == 0 { none } else { rng.below(5) },
+    })
+  }
+
+  World { nodes, reports }
+}
+
+fn World.node(self, name: Str) -> Node {
+  @nodes.first_where(node => node.name == name) else panic("every name is in the world")
+}
+
+fn World.supplies(self, upper: Str, lower: Str) -> Bool {
+  upper == lower or @node(lower).parent is some(parent) and @supplies(upper, parent)
+}
+
+fn World.is_out(self, faults: [Text], name: Str) -> Bool {
+  faults.any(fault => @supplies(fault, name))
+}
+
+fn World.is_nested(self, faults: [Text]) -> Bool {
+  faults.any(upper => faults.any(lower => upper != lower and @supplies(upper, lower)))
+}
+
+fn World.reports_where(self, matches: fn(Report) -> Bool) -> List<Citation> {
+  var found = List<Citation>()
+  for index, report in @reports {
+    if matches(report) { found.push(Citation { index, node: report.node }) }
+  }
+
+  found
+}
+
+fn World.doubted(self, faults: [Text]) -> List<Citation> {
+  @reports_where(report => report.is_working == @is_out(faults, report.node))
+}
+
+// Returns none if the faults overrule a certain report.
+fn World.cost(self, faults: [Text]) -> Int? {
+  var total = faults.sum(fault => @node(fault).failure_cost)
+  for doubted in @doubted(faults) { total += try @reports[doubted.index].doubt_cost }
+  total
+}
+
+// Every set of faults that has the lowest cost, with each in the order of the nodes.
+fn World.cheapest(self) -> List<List<Text>> {
+  var sets: List<List<Text>> = [[]]
+  for node in @nodes { sets += sets.map(set => set + [node.name]) }
+  lowest = sets.filter_map(set => @cost(set)).min() else return []
+  sets.filter(set => @cost(set) == lowest)
+}
+
+fn World.contradicts(self, outage: Report, working: Report) -> Bool {
+  outage.doubt_cost is none
+    and not outage.is_working
+    and working.doubt_cost is none
+    and working.is_working
+    and @supplies(outage.node, working.node)
+}
+
+fn World.describe(self, fault: Str) -> Fault {
+  customers = @nodes.filter(node => node.is_customer and @supplies(fault, node.name))
+  Fault {
+    node: fault,
+    customers: customers.map(node => node.name),
+    explains: @reports_where(report => not report.is_working and @supplies(fault, report.node)),
+  }
+}
+
+fn check(world: World) {
+  cheapest = world.cheapest()
+  found = SupplyTree(world.nodes).diagnose(world.reports) catch ReportError(e) {
+    :contradictory(pairs) = e else panic("every report is about a known node")
+    expect cheapest.is_empty()
+    check_contradictions(world, pairs)
+    return
+  }
+
+  faults = found.suspects()
+  expect cheapest.has(faults) and not world.is_nested(faults)
+  expect world.cost(faults) is some(cost) and found.cost == cost
+  expect found.faults == faults.map(fault => world.describe(fault))
+  expect found.doubted == world.doubted(faults)
+
+  // Whatever is blamed is out in every cheapest explanation.
+  expect cheapest.all(other => faults.all(fault => world.is_out(other, fault)))
+
+  // Each outage report is explained or doubted, and only once.
+  listed = found.doubted + found.faults.flat_map(fault => fault.explains)
+  for report in world.reports_where(report => not report.is_working) {
+    expect listed.count(each => each == report) == 1
+  }
+}
+
+fn check_contradictions(world: World, pairs: [Contradiction]) {
+  for pair in pairs {
+    expect world.contradicts(world.reports[pair.outage.index], world.reports[pair.working.index])
+    expect pairs.count(other => other == pair) == 1
+  }
+
+  contradicted = world.reports_where(report => {
+    world.reports.any(other => world.contradicts(report, other) or world.contradicts(other, report))
+  })
+
+  expect Set.of(pairs.flat_map(pair => [pair.outage, pair.working])) == Set.of(contradicted)
+}
+
+test "agrees with trying every set of faults, on fixed worlds" {
+  set_time_limit(120s)
+  for seed in 0..3_000 { check(random_world(u64(seed))) }
+}
+
+test "agrees with trying every set of faults, on generated worlds" (seed: u64) {
+  check(random_world(seed))
+}
