@@ -138,6 +138,7 @@ pub data Diagnosis {
   faults: List<Fault>,
   // Outage reports that no fault explains, and working ones that it denies.
   doubted: List<Citation>,
+  ties: List<Tie>,
 }
 
 pub data Fault {
@@ -146,11 +147,25 @@ pub data Fault {
   explains: List<Citation> = [],  // The outage reports at it or beneath it.
 }
 
+// A branch of the tree in which the reports can't tell the cheapest explanations apart. Ties don't
+// overlap. A fault that's in no tie is in every cheapest explanation.
+pub data Tie {
+  // Each could have failed at the same total cost, in place of any faults that are beneath it.
+  alternatives: List<Text> = [],
+  // The suspected faults in this branch. With none, it's a tie between a fault and no fault.
+  faults: List<Text> = [],
+  // The customers that no suspected fault cuts off, but an alternative would.
+  maybe_affected: List<Text> = [],
+}
+
 // The nodes that are suspected of having failed.
 pub fn Diagnosis.suspects(self) -> List<Text> { @faults.map(fault => fault.node) }
 
 // The customers who are probably affected, fault by fault.
 pub fn Diagnosis.affected(self) -> List<Text> { @faults.flat_map(fault => fault.customers) }
+
+// The other nodes that would explain the reports equally well, tie by tie.
+pub fn Diagnosis.alternatives(self) -> List<Text> { @ties.flat_map(tie => tie.alternatives) }
 
 // Returns the cheapest explanation that overrules no certain report. Of several that cost the same,
 // it's the one that cuts off the least.
@@ -171,6 +186,7 @@ pub fn SupplyTree.diagnose(self, reports: [Report]) -> Diagnosis fails ReportErr
     cost: solution.cost,
     faults: @faults_in(solution, reports, evidence),
     doubted: solution.doubted.map(index => cite(reports, index)),
+    ties: @ties_in(solution),
   }
 }
 
@@ -209,6 +225,20 @@ fn SupplyTree.faults_in(
   }
 
   fault_at.values()
+}
+
+fn SupplyTree.ties_in(self, solution: Solution) -> List<Tie> {
+  var tie_at = Map<Size, Tie>()
+  for row, node in @nodes {
+    position = @position_of_row[row]
+    head = solution.tie_heads[position] else continue
+    edit tie = tie_at.get_or_insert(head, Tie {})
+    if solution.is_alternative[position] { tie.alternatives.push(node.name) }
+    if solution.is_fault[position] { tie.faults.push(node.name) }
+    if node.is_customer and solution.causes[position] is none { tie.maybe_affected.push(node.name) }
+  }
+
+  tie_at.values()
 }
 
 fn cite(reports: [Report], index: Size) -> Citation {

@@ -11,20 +11,34 @@ data Branch {
 }
 
 // What's cheapest for a node whose supply reaches it.
-type Choice = fault | no_fault
+type Choice = fault | either | no_fault
 
 pub data Solution {
   cost: i128,
   is_fault: List<Bool>,
   causes: List<Size?>,  // For each node that's out, the fault at it or above it.
   doubted: List<Size>,
+  is_alternative: List<Bool>,  // Not a fault here, but one in another explanation that's as cheap.
+  tie_heads: List<Size?>,      // For each node, the highest alternative at it or above it.
 }
 
 // The certain reports must not contradict each other.
 pub fn solve(problem: Problem, certain: Certainties) -> Solution {
   (choices, cost) = pass_up(problem, certain)
-  (is_fault, causes) = pass_down(problem, choices)
-  Solution { cost, is_fault, causes, doubted: doubted_reports(problem, causes) }
+
+  // A tie is settled against the fault, so that nothing is cut off that needn't be.
+  causes = pass_down(problem, choices.map(choice => choice == :fault))
+  is_fault = List.filled_by(causes.size, node => causes[node] == node)
+  is_alternative =
+    List.filled_by(causes.size, node => causes[node] is none and choices[node] == :either)
+  Solution {
+    cost,
+    is_fault,
+    causes,
+    doubted: doubted_reports(problem, causes),
+    is_alternative,
+    tie_heads: pass_down(problem, is_alternative),
+  }
 }
 
 // Returns each node's choice, and the lowest total cost.
@@ -62,20 +76,24 @@ fn own_doubts(problem: Problem) -> List<Branch> {
 fn choose(certain: Certainties, node: Size, if_failed: i128, if_working: i128) -> Choice {
   if certain.outage_above[node] is not none { return :fault }
   if certain.working_beneath[node] is not none { return :no_fault }
-  if if_failed < if_working { :fault } else { :no_fault }
+  if if_failed < if_working {
+    :fault
+  } else if if_failed == if_working {
+    :either
+  } else {
+    :no_fault
+  }
 }
 
-// Blames the first node on each path from a source that's cheapest as a fault.
-fn pass_down(problem: Problem, choices: [Choice]) -> (List<Bool>, List<Size?>) {
-  var is_fault = List<Bool>(), causes = List<Size?>()
+// Finds, for each node, the highest marked node at it or above it.
+fn pass_down(problem: Problem, is_marked: [Bool]) -> List<Size?> {
+  var highest = List<Size?>()
   for node, link in problem.links {
-    cause_above = if link.parent is some(parent) { causes[parent] } else { none }
-    is_blamed = cause_above is none and choices[node] == :fault
-    is_fault.push(is_blamed)
-    causes.push(if is_blamed { node } else { cause_above })
+    above = if link.parent is some(parent) { highest[parent] } else { none }
+    highest.push(if above is none and is_marked[node] { node } else { above })
   }
 
-  (is_fault, causes)
+  highest
 }
 
 fn doubted_reports(problem: Problem, causes: [Size?]) -> List<Size> {

@@ -1,6 +1,8 @@
 // Compares the package with a model that tries every set of faults. The model is written from the
 // spec's words, and shares no code with the package.
-import faultfinder { Citation, Contradiction, Fault, Node, Report, ReportError, SupplyTree }
+import faultfinder {
+  Citation, Contradiction, Diagnosis, Fault, Node, Report, ReportError, SupplyTree,
+}
 import random
 
 data World { nodes: List<Node>, reports: List<Report> }
@@ -114,6 +116,37 @@ fn check(world: World) {
   listed = found.doubted + found.faults.flat_map(fault => fault.explains)
   for report in world.reports_where(report => not report.is_working) {
     expect listed.count(each => each == report) == 1
+  }
+
+  check_ties(world, found, cheapest.filter(other => not world.is_nested(other)))
+}
+
+fn check_ties(world: World, found: Diagnosis, cheapest: [List<Text>]) {
+  names = world.nodes.map(node => node.name)
+  faults = found.suspects()
+  alternatives =
+    names.filter(name => not faults.has(name) and cheapest.any(other => other.has(name)))
+  expect found.alternatives().sorted() == alternatives.sorted()
+
+  unsure = faults.filter(fault => cheapest.any(other => not other.has(fault)))
+  expect found.ties.flat_map(tie => tie.faults).sorted() == unsure.sorted()
+
+  spared = names.filter(name => world.node(name).is_customer and not world.is_out(faults, name))
+  at_risk = spared.filter(name => cheapest.any(other => world.is_out(other, name)))
+  expect found.ties.flat_map(tie => tie.maybe_affected).sorted() == at_risk.sorted()
+
+  // Each tie holds just what's beneath one of its alternatives.
+  for tie in found.ties {
+    expect tie.alternatives.any(head => {
+      tie.alternatives == alternatives.filter(name => world.supplies(head, name))
+        and tie.faults == unsure.filter(name => world.supplies(head, name))
+        and tie.maybe_affected == at_risk.filter(name => world.supplies(head, name))
+    })
+  }
+
+  for alternative in alternatives {
+    kept = faults.filter(fault => not world.supplies(alternative, fault))
+    expect world.cost(kept + [alternative]) == world.cost(faults)
   }
 }
 

@@ -10,7 +10,7 @@ fn refusal(reports: [Report]) -> Text {
 }
 
 test "no reports, no faults" {
-  expect town().diagnose([]) == Diagnosis { cost: 0, faults: [], doubted: [] }
+  expect town().diagnose([]) == Diagnosis { cost: 0, faults: [], doubted: [], ties: [] }
   expect SupplyTree([]).diagnose([]).cost == 0
 }
 

@@ -1,0 +1,50 @@
+import faultfinder {
+  SupplyTree, Tie, certainly_working, customer, equipment, outage, source, working,
+}
+import ./town { town }
+
+// Three poles in a row, which are equally likely to fail, and a customer on each.
+fn lane() -> SupplyTree {
+  SupplyTree([
+    source("first", 5),
+    equipment("second", "first", 5),
+    equipment("third", "second", 5),
+    customer("ann", "first", 9),
+    customer("bo", "second", 9),
+    customer("cy", "third", 9),
+  ])
+}
+
+test "of equal nodes in a row, the lowest is blamed and the rest are alternatives" {
+  found = lane().diagnose([outage("cy", 20)])
+  expect found.suspects() == ["third"] and found.affected() == ["cy"]
+  expect found.ties
+    == [Tie { alternatives: ["first", "second"], faults: ["third"], maybe_affected: ["ann", "bo"] }]
+}
+
+test "another report tells them apart" {
+  expect lane().diagnose([outage("cy", 20), working("ann", 1)]).alternatives() == ["second"]
+  expect lane().diagnose([outage("cy", 20), certainly_working("bo")]).ties == []
+}
+
+test "one fault can tie with several" {
+  found = town().diagnose([outage("ann", 8), outage("bo", 8), working("cy", 2)])
+  expect found.ties
+    == [Tie { alternatives: ["north"], faults: ["ann", "bo"], maybe_affected: ["cy"] }]
+}
+
+test "a fault can tie with doubting a report, and separate branches have separate ties" {
+  found = town().diagnose([outage("dee", 6), outage("ann", 6)])
+  expect found.faults == [] and found.doubted.size == 2
+  expect found.ties == [
+    Tie { alternatives: ["ann"], maybe_affected: ["ann"] },
+    Tie { alternatives: ["dee"], maybe_affected: ["dee"] },
+  ]
+}
+
+test "a node that costs nothing is an alternative, unless it's already cut off" {
+  tree = SupplyTree([source("well", 3), equipment("tap", "well", 0)])
+  expect tree.diagnose([]).suspects() == [] and tree.diagnose([]).alternatives() == ["tap"]
+  found = tree.diagnose([outage("well", 4)])
+  expect found.suspects() == ["well"] and found.alternatives() == []
+}
