@@ -1,0 +1,67 @@
+// Runs trees of a million nodes, in the shapes that would overflow a stack or take quadratic time.
+import faultfinder {
+  Node, Report, SupplyTree, certain_outage, certainly_working, customer, equipment, outage, source,
+}
+
+const half = 500_000
+
+fn confirm(holds: Bool, what: Str) {
+  if not holds { panic("expected that {what}") }
+}
+
+// A chain of poles with every customer at its far end, listed from the bottom up.
+fn broom() -> SupplyTree {
+  var nodes = List<Node>()
+  for n in 0..half { nodes.push(customer("home {n}", "pole {half - 1}", 1)) }
+  for n in reverse 1..half { nodes.push(equipment("pole {n}", "pole {n - 1}", half)) }
+  nodes.push(source("pole 0", half))
+  SupplyTree(nodes)
+}
+
+fn every_pole_ties_with_every_home(tree: SupplyTree) {
+  found = tree.diagnose(List.filled_by(half, n => outage("home {n}", 2)))
+  confirm(found.cost == half and found.faults.size == half, "every home is a fault")
+  confirm(
+    found.ties.size == 1 and found.alternatives().size == half,
+    "every pole is an alternative",
+  )
+}
+
+fn every_pole_contradicts_every_home(tree: SupplyTree) {
+  var reports = List<Report>()
+  for n in 0..half {
+    reports += [certain_outage("pole {n}"), certainly_working("home {n}")]
+  }
+
+  _ = tree.diagnose(reports) catch e {
+    :contradictory(pairs) = e else panic("every report is about a known node")
+    named = Set.of(pairs.flat_map(pair => [pair.outage.index, pair.working.index]))
+    confirm(named.size == reports.size and pairs.size <= reports.size, "every report is named")
+    return
+  }
+
+  panic("expected a contradiction")
+}
+
+// A thousand feeders have a thousand homes each, and a few homes call from every hundredth feeder.
+fn few_calls_locate_feeders() {
+  var nodes: List<Node> = [source("plant", 500)], reports = List<Report>()
+  for feeder in 0..1_000 {
+    nodes.push(equipment("feeder {feeder}", "plant", 20))
+    for n in 0..1_000 {
+      nodes.push(customer("home {feeder}/{n}", "feeder {feeder}", 10))
+      if feeder % 100 == 0 and n < 3 { reports.push(outage("home {feeder}/{n}", 15)) }
+    }
+  }
+
+  found = SupplyTree(nodes).diagnose(reports)
+  confirm(found.suspects() == List.filled_by(10, n => "feeder {n * 100}"), "ten feeders are faults")
+  confirm(found.affected().size == 10_000 and found.doubted.is_empty(), "their homes are affected")
+}
+
+fn main() {
+  tree = broom()
+  every_pole_ties_with_every_home(tree)
+  every_pole_contradicts_every_home(tree)
+  few_calls_locate_feeders()
+}
