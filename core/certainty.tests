@@ -1,4 +1,4 @@
-import ./problem { Evidence, Link }
+import ./problem { Link }
 
 // Node 0 supplies 1 and 3, and node 1 supplies 2. Node 4 is another source.
 fn conflicts_among(reports: [Evidence]) -> List<Conflict> {

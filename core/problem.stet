@@ -14,7 +14,56 @@ pub fn Evidence.is_certainly_out(self) -> Bool { not @is_working and @doubt_cost
 
 // Every node comes after its parent, so a loop over the links passes down the tree.
 pub data Problem { links: [Link], reports: [Evidence] }
-  where every node, link in links {
-    if link.parent is some(parent) { parent < node }
-  },
-    every report in reports { report.node < links.size }
+  where is_ordered(links) and reports.all(report => report.node < links.size)
+
+fn is_ordered(links: [Link]) -> Bool {
+  every node, link in links { link.parent is not some(parent) or parent < node }
+}
+
+// The claims are written in the terms below, which are never compiled.
+
+pub spec fn Problem.parent(self, node: Int) -> Size? {
+  claim if result is some(parent) { parent < node < @links.size }
+
+  if 0 <= node < @links.size { @links[node].parent } else { none }
+}
+
+// Whether `lower` is `upper` itself, or is beneath it.
+pub spec fn Problem.supplies(self, upper: Int, lower: Int) -> Bool {
+  decreases max(lower, 0)
+  claim if result { upper <= lower }
+
+  upper == lower or @parent(lower) is some(parent) and @supplies(upper, parent)
+}
+
+// Whether a report is certain that `node`, or a node above it, is out.
+pub spec fn Problem.forces_out(self, report: Int, node: Int) -> Bool {
+  0 <= report < @reports.size
+    and @reports[report].doubt_cost is none
+    and not @reports[report].is_working
+    and @supplies(@reports[report].node, node)
+}
+
+// Whether a report is certain that `node`, or a node beneath it, is working.
+pub spec fn Problem.forces_working(self, report: Int, node: Int) -> Bool {
+  0 <= report < @reports.size
+    and @reports[report].doubt_cost is none
+    and @reports[report].is_working
+    and @supplies(node, @reports[report].node)
+}
+
+pub spec fn Problem.contradict(self, outage: Int, working: Int) -> Bool {
+  0 <= working < @reports.size
+    and @forces_out(outage, @reports[working].node)
+    and @forces_working(working, @reports[working].node)
+}
+
+pub proof fn supplies_is_transitive(problem: Problem, upper: Int, middle: Int, lower: Int) {
+  require problem.supplies(upper, middle), problem.supplies(middle, lower)
+  decreases max(lower, 0)
+  claim problem.supplies(upper, lower)
+
+  if middle != lower and problem.parent(lower) is some(parent) {
+    supplies_is_transitive(problem, upper, middle, parent)
+  }
+}
