@@ -58,6 +58,64 @@ pub spec fn Problem.contradict(self, outage: Int, working: Int) -> Bool {
     and @forces_working(working, @reports[working].node)
 }
 
+pub spec fn Problem.is_consistent(self) -> Bool {
+  every outage in 0..@reports.size {
+    every working in 0..@reports.size { not @contradict(outage, working) }
+  }
+}
+
+// An explanation is a list that says, for each node, whether it has failed.
+pub spec fn Problem.is_out(self, failed: [Bool], node: Int) -> Bool {
+  decreases max(node, 0)
+
+  failed.get(node) == true or @parent(node) is some(parent) and @is_out(failed, parent)
+}
+
+// Whether a node is beneath a fault.
+pub spec fn Problem.is_cut_off(self, failed: [Bool], node: Int) -> Bool {
+  @parent(node) is some(parent) and @is_out(failed, parent)
+}
+
+pub spec fn Problem.overrules(self, failed: [Bool], report: Evidence) -> Bool {
+  report.is_working == @is_out(failed, report.node)
+}
+
+// Whether an explanation overrules no certain report.
+pub spec fn Problem.allows(self, failed: [Bool]) -> Bool {
+  failed.size == @links.size and every report in @reports {
+    report.doubt_cost is not none or not @overrules(failed, report)
+  }
+}
+
+pub spec fn Problem.failure_cost(self, failed: [Bool], node: Int) -> Int {
+  claim result >= 0
+
+  if failed.get(node) == true and @links.get(node) is some(link) { link.failure_cost } else { 0 }
+}
+
+pub spec fn Problem.doubt_cost(self, failed: [Bool], report: Evidence) -> Int {
+  if @overrules(failed, report) { report.doubt_cost else 0 } else { 0 }
+}
+
+pub spec fn Problem.cost(self, failed: [Bool]) -> Int {
+  range_list(0, @links.size).sum(node => @failure_cost(failed, node))
+    + @reports.sum(report => @doubt_cost(failed, report))
+}
+
+pub spec fn Problem.is_cheapest(self, failed: [Bool]) -> Bool {
+  @allows(failed)
+    and every other: List<Bool> { not @allows(other) or @cost(failed) <= @cost(other) }
+}
+
+pub proof fn outage_spreads_down(problem: Problem, failed: [Bool], upper: Int, lower: Int) {
+  decreases max(lower, 0)
+  claim if problem.supplies(upper, lower) and problem.is_out(failed, upper) {
+    problem.is_out(failed, lower)
+  }
+
+  if problem.parent(lower) is some(parent) { outage_spreads_down(problem, failed, upper, parent) }
+}
+
 pub proof fn supplies_is_transitive(problem: Problem, upper: Int, middle: Int, lower: Int) {
   require problem.supplies(upper, middle), problem.supplies(middle, lower)
   decreases max(lower, 0)

@@ -1,7 +1,9 @@
 // Finds the cheapest explanation, in a pass up the tree and a pass down.
 
 import ./certainty { Certainties }
-import ./problem { Problem }
+import ./problem { Evidence, Problem, outage_spreads_down, supplies_is_transitive }
+
+part proofs/cheapest
 
 // What a node and everything beneath it cost, apart from the node's own failure. These are i128s
 // since they add up costs that may each be as large as an Int.
@@ -22,15 +24,68 @@ pub data Solution {
   tie_heads: List<Size?>,      // For each node, the highest alternative at it or above it.
 }
 
-// The certain reports must not contradict each other.
 pub fn solve(problem: Problem, certain: Certainties) -> Solution {
+  proved require certain.describes(problem), problem.is_consistent()
+
+  // No certain report is overruled, and no explanation that honors them costs less.
+  claim problem.is_cheapest(result.is_fault)
+  claim result.cost == problem.cost(result.is_fault)
+
+  // No fault is beneath another.
+  claim every upper in 0..problem.links.size {
+    every lower in 0..problem.links.size {
+      if result.is_fault[upper] and result.is_fault[lower] and problem.supplies(upper, lower) {
+        upper == lower
+      }
+    }
+  }
+
+  // Just the nodes that are out have a cause, which is a fault at them or above them.
+  claim result.causes.size == problem.links.size
+  claim every node, cause in result.causes {
+    (cause is not none) == problem.is_out(result.is_fault, node)
+      and if cause is some(fault) {
+        result.is_fault.get(fault) == true and problem.supplies(fault, node)
+      }
+  }
+
+  // Just the overruled reports are doubted, so an outage report is either explained or doubted.
+  claim every at, report in problem.reports {
+    result.doubted.has(at) == problem.overrules(result.is_fault, report)
+  }
+
+  claim every at, report in problem.reports {
+    if not report.is_working {
+      result.doubted.has(at) == (result.causes[report.node] is none)
+    }
+  }
+
   (choices, cost) = pass_up(problem, certain)
 
   // A tie is settled against the fault, so that nothing is cut off that needn't be.
-  causes = pass_down(problem, choices.map(choice => choice == :fault))
+  prefers_fault = choices.map(choice => choice == :fault)
+  causes = pass_down(problem, prefers_fault)
   is_fault = List.filled_by(causes.size, node => causes[node] == node)
   is_alternative =
     List.filled_by(causes.size, node => causes[node] is none and choices[node] == :either)
+  prove every node in 0..causes.size {
+    problem.is_out(is_fault, node) == problem.is_out(prefers_fault, node)
+  } by {
+    highest_cut_off_as_much(problem, prefers_fault, is_fault, node)
+  }
+
+  prove follows_choices(problem, is_fault)
+  proof following_is_cheapest(problem, is_fault)
+  prove every upper in 0..causes.size {
+    every lower in 0..causes.size {
+      if is_fault[upper] and is_fault[lower] and problem.supplies(upper, lower) { upper == lower }
+    }
+  } by {
+    if problem.parent(lower) is some(parent) {
+      outage_spreads_down(problem, is_fault, upper, parent)
+    }
+  }
+
   Solution {
     cost,
     is_fault,
@@ -43,9 +98,18 @@ pub fn solve(problem: Problem, certain: Certainties) -> Solution {
 
 // Returns each node's choice, and the lowest total cost.
 fn pass_up(problem: Problem, certain: Certainties) -> (List<Choice>, i128) {
+  proved require certain.describes(problem)
+  claim result.0.size == problem.links.size and result.1 == sources_cost(problem, 0)
+  claim every node, choice in result.0 { choice == choice_at(problem, node) }
+
   var branches = own_doubts(problem)
   var choices = List.filled(problem.links.size, Choice.no_fault), total: i128 = 0
   for node, link in reverse problem.links {
+    invariant branches.size == problem.links.size and choices.size == problem.links.size
+    invariant every each, held in branches { held.holds(costs(problem, each, node)) }
+    invariant every done in node..choices.size { choices[done] == choice_at(problem, done) }
+    invariant total == sources_cost(problem, node)
+
     branch = branches[node]
     if_failed = branch.if_out + link.failure_cost
     choices[node] = choose(certain, node, if_failed, branch.if_working)
@@ -63,8 +127,14 @@ fn pass_up(problem: Problem, certain: Certainties) -> (List<Choice>, i128) {
 
 // Starts each branch with just the reports about its own node.
 fn own_doubts(problem: Problem) -> List<Branch> {
+  claim result.size == problem.links.size
+  claim every node, branch in result { branch.holds(own_costs(problem.reports, node)) }
+
   var branches = List.filled(problem.links.size, Branch {})
-  for report in problem.reports {
+  for at, report in problem.reports {
+    invariant branches.size == problem.links.size
+    invariant every node, held in branches { held.holds(own_costs(problem.reports[..at], node)) }
+
     cost = report.doubt_cost else continue  // `choose` honors the certain ones.
     edit branch = branches[report.node]
     if report.is_working { branch.if_out += cost } else { branch.if_working += cost }
@@ -87,8 +157,15 @@ fn choose(certain: Certainties, node: Size, if_failed: i128, if_working: i128) -
 
 // Finds, for each node, the highest marked node at it or above it.
 fn pass_down(problem: Problem, is_marked: [Bool]) -> List<Size?> {
+  proved require is_marked.size == problem.links.size
+  claim result.size == problem.links.size
+  claim every node, found in result { is_highest(problem, is_marked, node, found) }
+
   var highest = List<Size?>()
   for node, link in problem.links {
+    invariant highest.size == node
+    invariant every done, found in highest { is_highest(problem, is_marked, done, found) }
+
     above = if link.parent is some(parent) { highest[parent] } else { none }
     highest.push(if above is none and is_marked[node] { node } else { above })
   }
@@ -97,6 +174,11 @@ fn pass_down(problem: Problem, is_marked: [Bool]) -> List<Size?> {
 }
 
 fn doubted_reports(problem: Problem, causes: [Size?]) -> List<Size> {
+  proved require causes.size == problem.links.size
+  claim every at, report in problem.reports {
+    result.has(at) == (report.is_working == (causes[report.node] is not none))
+  }
+
   var doubted = List<Size>()
   for at, report in problem.reports {
     is_out = causes[report.node] is not none
