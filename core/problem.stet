@@ -107,6 +107,12 @@ pub spec fn Problem.is_cheapest(self, failed: [Bool]) -> Bool {
     and every other: List<Bool> { not @allows(other) or @cost(failed) <= @cost(other) }
 }
 
+// The explanation that has a fault at `node`, in place of any that are beneath it.
+pub spec fn Problem.blaming(self, failed: [Bool], node: Int) -> [Bool] {
+  range_list(0, failed.size)
+    .map(each => each == node or failed.get(each) == true and not @supplies(node, each))
+}
+
 pub proof fn outage_spreads_down(problem: Problem, failed: [Bool], upper: Int, lower: Int) {
   decreases max(lower, 0)
   claim if problem.supplies(upper, lower) and problem.is_out(failed, upper) {

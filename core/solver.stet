@@ -3,7 +3,7 @@
 import ./certainty { Certainties }
 import ./problem { Evidence, Problem, outage_spreads_down, supplies_is_transitive }
 
-part proofs/cheapest
+part proofs/cheapest, proofs/ties
 
 // What a node and everything beneath it cost, apart from the node's own failure. These are i128s
 // since they add up costs that may each be as large as an Int.
@@ -60,6 +60,36 @@ pub fn solve(problem: Problem, certain: Certainties) -> Solution {
     }
   }
 
+  // Each alternative is a node that's working here, and blaming it is just as cheap.
+  claim result.is_alternative.size == problem.links.size
+  claim every node, is_alternative in result.is_alternative {
+    if is_alternative {
+      not problem.is_out(result.is_fault, node)
+        and problem.is_cheapest(problem.blaming(result.is_fault, node))
+    }
+  }
+
+  // Any other cheapest explanation cuts off at least as much, blames only faults and alternatives
+  // (apart from nodes that it has cut off), and outside the ties, has every fault that this one
+  // has.
+  claim result.tie_heads.size == problem.links.size
+  claim every other: List<Bool> {
+    if problem.is_cheapest(other) {
+      every node in 0..problem.links.size {
+        (if problem.is_out(result.is_fault, node) { problem.is_out(other, node) })
+          and (if other[node] and not problem.is_cut_off(other, node) {
+            result.is_fault[node] or result.is_alternative[node]
+          })
+          and (if result.is_fault[node] and result.tie_heads[node] is none { other[node] })
+      }
+    }
+  }
+
+  // Just the nodes at or beneath an alternative are in a tie.
+  claim every node, head in result.tie_heads {
+    (head is not none) == problem.is_out(result.is_alternative, node)
+  }
+
   (choices, cost) = pass_up(problem, certain)
 
   // A tie is settled against the fault, so that nothing is cut off that needn't be.
@@ -84,6 +114,23 @@ pub fn solve(problem: Problem, certain: Certainties) -> Solution {
     if problem.parent(lower) is some(parent) {
       outage_spreads_down(problem, is_fault, upper, parent)
     }
+  }
+
+  prove is_answer(problem, is_fault, is_alternative)
+  prove every node, is_tied in is_alternative {
+    if is_tied { problem.is_cheapest(problem.blaming(is_fault, node)) }
+  } by {
+    alternative_is_cheapest(problem, is_fault, node)
+  }
+
+  prove every other: List<Bool> {
+    if problem.is_cheapest(other) {
+      every node in 0..problem.links.size {
+        differs_only_in_ties(problem, is_fault, is_alternative, other, node)
+      }
+    }
+  } by {
+    cheapest_differs_only_in_ties(problem, is_fault, is_alternative, other)
   }
 
   Solution {
