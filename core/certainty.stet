@@ -65,12 +65,7 @@ fn outages_above(problem: Problem) -> List<Size?> {
   claim every node, report in result { is_outage_above(problem, node, report) }
 
   var found = certain_reports(problem, is_working: false)
-  spec own = found
   for node, link in problem.links {
-    invariant found.size == own.size
-    invariant every done in 0..node { is_outage_above(problem, done, found[done]) }
-    invariant every later in node..found.size { found[later] == own[later] }
-
     if link.parent is some(parent) and found[node] is none { found[node] = found[parent] }
   }
 
@@ -85,7 +80,6 @@ fn working_beneath(problem: Problem) -> List<Size?> {
   var found = certain_reports(problem, is_working: true)
   spec own = found
   for node, link in reverse problem.links {
-    invariant found.size == own.size
     invariant every each, report in found {
       if report is some(at) { problem.forces_working(at, each) }
     }
@@ -94,6 +88,7 @@ fn working_beneath(problem: Problem) -> List<Size?> {
       if report is not none { found[each] is not none }
     }
 
+    // Each node that's done has passed its report on to its parent.
     invariant every done in node..found.size {
       if found[done] is not none and problem.parent(done) is some(parent) {
         found[parent] is not none

@@ -98,12 +98,12 @@ pub fn solve(problem: Problem, certain: Certainties) -> Solution {
   is_fault = List.filled_by(causes.size, node => causes[node] == node)
   is_alternative =
     List.filled_by(causes.size, node => causes[node] is none and choices[node] == :either)
+
   prove every node in 0..causes.size {
     problem.is_out(is_fault, node) == problem.is_out(prefers_fault, node)
-  } by {
-    highest_cut_off_as_much(problem, prefers_fault, is_fault, node)
   }
 
+  // Every node that its supply reaches has taken its cheapest choice.
   prove follows_choices(problem, is_fault)
   proof following_is_cheapest(problem, is_fault)
   prove every upper in 0..causes.size {
@@ -152,7 +152,6 @@ fn pass_up(problem: Problem, certain: Certainties) -> (List<Choice>, i128) {
   var branches = own_doubts(problem)
   var choices = List.filled(problem.links.size, Choice.no_fault), total: i128 = 0
   for node, link in reverse problem.links {
-    invariant branches.size == problem.links.size and choices.size == problem.links.size
     invariant every each, held in branches { held.holds(costs(problem, each, node)) }
     invariant every done in node..choices.size { choices[done] == choice_at(problem, done) }
     invariant total == sources_cost(problem, node)
@@ -179,7 +178,6 @@ fn own_doubts(problem: Problem) -> List<Branch> {
 
   var branches = List.filled(problem.links.size, Branch {})
   for at, report in problem.reports {
-    invariant branches.size == problem.links.size
     invariant every node, held in branches { held.holds(own_costs(problem.reports[..at], node)) }
 
     cost = report.doubt_cost else continue  // `choose` honors the certain ones.
@@ -210,9 +208,6 @@ fn pass_down(problem: Problem, is_marked: [Bool]) -> List<Size?> {
 
   var highest = List<Size?>()
   for node, link in problem.links {
-    invariant highest.size == node
-    invariant every done, found in highest { is_highest(problem, is_marked, done, found) }
-
     above = if link.parent is some(parent) { highest[parent] } else { none }
     highest.push(if above is none and is_marked[node] { node } else { above })
   }

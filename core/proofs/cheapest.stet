@@ -161,11 +161,6 @@ proof fn cost_is_total_plus_excess(problem: Problem, failed: [Bool], next: Int) 
 
   if next == problem.links.size {
     paid_at_first(problem, failed, next)
-    sum_same(
-      problem.reports,
-      report => doubt_before(problem, failed, report, next),
-      report => problem.doubt_cost(failed, report),
-    )
   } else {
     cost_is_total_plus_excess(problem, failed, next + 1)
     paid_after_step(problem, failed, next, next)
@@ -197,12 +192,14 @@ proof fn excess_is_not_negative(problem: Problem, failed: [Bool], node: Int) {
     (excess(problem, failed, node) == 0) == fits_choice(problem, failed, node)
   }
 
+  // The explanation cuts off every node that a certain report needs to be out.
   prove every at in 0..problem.reports.size {
     if problem.forces_out(at, node) { problem.is_out(failed, node) }
   } by {
     outage_spreads_down(problem, failed, problem.reports[at].node, node)
   }
 
+  // Likewise, it leaves working every node that a certain report needs to work.
   prove every at in 0..problem.reports.size {
     if problem.forces_working(at, node) { not problem.is_out(failed, node) }
   } by {
@@ -231,12 +228,10 @@ proof fn working_stays_supplied(problem: Problem, failed: [Bool], working: Int, 
   prove every at in 0..problem.reports.size { not problem.forces_out(at, node) } by {
     if problem.forces_out(at, node) {
       supplies_is_transitive(problem, problem.reports[at].node, node, reported)
-      prove problem.contradict(at, working)
     }
   }
 
   if problem.parent(node) is some(parent) {
-    supplies_is_transitive(problem, parent, node, reported)
     working_stays_supplied(problem, failed, working, parent)
   }
 }
@@ -248,20 +243,12 @@ proof fn following_is_cheapest(problem: Problem, failed: [Bool]) {
   prove every at, report in problem.reports {
     if report.doubt_cost is none { not problem.overrules(failed, report) }
   } by {
-    if report.is_working {
-      working_stays_supplied(problem, failed, at, report.node)
-    } else {
-      prove problem.forces_out(at, report.node)
-    }
+    if report.is_working { working_stays_supplied(problem, failed, at, report.node) }
   }
 
-  prove problem.allows(failed)
-  prove every node in 0..problem.links.size { excess(problem, failed, node) == 0 } by {
-    excess_is_not_negative(problem, failed, node)
-  }
+  prove every node in 0..problem.links.size { excess(problem, failed, node) == 0 }
 
   cost_is_total_plus_excess(problem, failed, 0)
-  prove problem.cost(failed) == sources_cost(problem, 0)
   prove every other: List<Bool> {
     if problem.allows(other) { problem.cost(other) >= sources_cost(problem, 0) }
   } by {
@@ -281,16 +268,4 @@ spec fn is_highest(problem: Problem, is_marked: [Bool], node: Int, found: Size?)
     and is_top_mark(problem, is_marked, top)
     and problem.supplies(top, node)
     and (top == node) == is_top_mark(problem, is_marked, node)
-}
-
-// Dropping the marks that are beneath others leaves the same nodes out.
-proof fn highest_cut_off_as_much(problem: Problem, is_marked: [Bool], tops: [Bool], node: Int) {
-  require 0 <= node < tops.size
-  require every each, is_top in tops { is_top == is_top_mark(problem, is_marked, each) }
-  decreases node
-  claim problem.is_out(tops, node) == problem.is_out(is_marked, node)
-
-  if problem.parent(node) is some(parent) {
-    highest_cut_off_as_much(problem, is_marked, tops, parent)
-  }
 }

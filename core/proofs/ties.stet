@@ -112,7 +112,6 @@ proof fn cheapest_differs_only_in_ties(
   }
 
   following_is_cheapest(problem, is_fault)
-  prove problem.cost(other) <= problem.cost(is_fault)
   prove every node in 0..problem.links.size {
     differs_only_in_ties(problem, is_fault, is_alternative, other, node)
   } by {
