@@ -1,3 +1,91 @@
 # faultfinder
 A Stet package that infers which nodes of a supply tree have failed, from scattered reports of what
-is and isn't working.
+is and isn't working. It suits water, power or data: anything where one broken node silences all
+that's beneath it, only a few customers call, and some of them are mistaken.
+
+You give a cost for believing that each node has failed, and a cost for doubting each report. It
+returns the cheapest explanation, and says what the reports can't tell apart.
+
+## Using it
+Add this folder to your program with `stet add DIR local/faultfinder`.
+
+```stet
+import local/faultfinder { SupplyTree, customer, equipment, outage, source, working }
+
+fn main() {
+  tree = SupplyTree([
+    source("plant", 60),  // Each number is the cost of believing that the node has failed.
+    equipment("main", "plant", 20),
+    equipment("valve", "main", 20),
+    customer("Ada", "valve", 15),
+    customer("Ben", "valve", 15),
+    customer("Cleo", "valve", 15),
+    customer("Dev", "plant", 15),
+  ])
+
+  // Each number is the cost of doubting the report.
+  found = tree.diagnose([outage("Ada", 25), outage("Ben", 25), working("Cleo", 5)])
+
+  Console.print(found.suspects().join(", "))      // valve
+  Console.print(found.affected().join(", "))      // Ada, Ben, Cleo
+  Console.print(found.alternatives().join(", "))  // main
+  for report in found.doubted { Console.print(report.node) }  // Cleo
+}
+```
+[demo/main.stet](demo/main.stet) is a longer program. To try it, build it with
+`stet build demo/main.stet -o tmp/demo`, and run `tmp/demo`.
+
+**The tree** is a list of `source`, `equipment` and `customer` nodes, or of `Node` records made from
+your own table. They can be in any order, under any number of sources. `SupplyTree(nodes)` fails
+with a `TreeError` for a repeated name, an unknown parent or a loop. Build it once, and diagnose as
+often as you like.
+
+**A report** is `outage(node, cost)`, `working(node, cost)`, `certain_outage(node)` or
+`certainly_working(node)`, about any node. An outage says that the node has no supply, because it or
+a node above it has failed. `tree.diagnose(reports)` fails with a `ReportError` if a node is unknown,
+or if certain reports contradict each other. Reports are named by their index in your list, from 0.
+
+**The diagnosis** has:
+
+| Field | What it holds |
+|-|-|
+| `cost` | The costs of the faults and of the doubted reports, added up. |
+| `faults` | Each suspected `node`, the `customers` that it cuts off, and the outage reports that it `explains`. |
+| `doubted` | The outage reports that no fault explains, and the working reports at or beneath a fault. |
+| `ties` | Each branch where the reports can't settle it: the `alternatives` that would cost the same, the suspected `faults` that they put in question, and the customers who are `maybe_affected`. |
+
+`suspects()`, `affected()` and `alternatives()` give those names as flat lists. When explanations
+tie, you get the one that cuts off the least, so look at `ties` before you send a crew. An
+alternative takes the place of whichever suspected faults are beneath it, which may be none.
+
+**Costs** are Ints from 0 up, in any unit. A negative one is a panic, so check a number from outside
+with `Cost.of(n)`. If a node fails, or a report is wrong, with a chance `p` of at most a half,
+`10 * ln((1 - p) / p)` rounded is a good cost: 22 for one in ten, and 69 for one in a thousand. The
+cheapest explanation is then about the likeliest. Only exactly equal totals tie, so coarser costs
+give more alternatives.
+
+Time and memory grow in line with the number of nodes and reports, however deep the tree is.
+Building and diagnosing a tree of a million nodes takes about a second.
+
+## What's proved
+These hold for every tree and every list of reports, in the core, where nodes are numbered
+(core/solver.stet and core/certainty.stet, in the terms of core/problem.stet).
+- No certain report is overruled. No other explanation that honors them costs less, and the cost
+  that's given is the explanation's real cost.
+- Each pair that's named as contradictory can't both be true, and every certain report that's
+  contradicted is in a pair.
+- No suspected fault lies beneath another.
+- Every outage report is either at or beneath a suspected fault, or else doubted, and never both. A
+  working report is doubted exactly when its node is cut off.
+- Blaming an alternative, in place of the faults beneath it, costs the same. No cheapest explanation
+  blames any other node, unless it's beneath one of that explanation's own faults.
+- Whatever the answer cuts off is cut off in every cheapest explanation, and a fault that's in no
+  tie is a fault in all of them.
+
+## What's only tested
+- Turning names into numbers and back: sorting the tree, refusing a bad one, and gathering the
+  names, customers and reports into faults and ties. Whole diagnoses are compared with a model that
+  tries every set of faults, on thousands of small trees.
+- That a call ends without a panic. Indexes and sums that aren't proved safe are checked at run
+  time, as is the order of the sorted tree. Totals are i128s, so they have room for the largest costs.
+- Speed, on deep and wide trees of a million nodes.

@@ -1,4 +1,4 @@
-import faultfinder { Node, SupplyTree, TreeError, customer, equipment, source }
+import faultfinder { Cost, Node, SupplyTree, TreeError, customer, equipment, source }
 
 fn refusal(nodes: [Node]) -> Text {
   _ = SupplyTree(nodes) catch e { return "{e}" }
@@ -31,3 +31,5 @@ test "a loop is named" {
   expect refusal([customer("ann", "a", 1), equipment("a", "b", 1), equipment("b", "a", 1)])
     == "the supply runs in a loop through a, b"
 }
+
+test "a cost can be zero, but not negative" { expect Cost.of(0) == 0 and Cost.of(-1) is none }
