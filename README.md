@@ -82,10 +82,12 @@ These hold for every tree and every list of reports, in the core, where nodes ar
 - Whatever the answer cuts off is cut off in every cheapest explanation, and a fault that's in no
   tie is a fault in all of them.
 
+Building a tree and diagnosing it are also proved to end, even if the nodes form a loop.
+
 ## What's only tested
 - Turning names into numbers and back: sorting the tree, refusing a bad one, and gathering the
   names, customers and reports into faults and ties. Whole diagnoses are compared with a model that
   tries every set of faults, on thousands of small trees.
-- That a call ends without a panic. Indexes and sums that aren't proved safe are checked at run
+- That a call doesn't panic. Indexes and sums that aren't proved safe are checked at run
   time, as is the order of the sorted tree. Totals are i128s, so they have room for the largest costs.
 - Speed, on deep and wide trees of a million nodes.

@@ -56,6 +56,8 @@ pub type SupplyTree {
 
 // The nodes can be in any order, and there can be several sources.
 pub fn SupplyTree.new(take nodes: List<Node>) -> SupplyTree fails TreeError {
+  claim terminates
+
   var row_named = Map<Text, Size>()
   for row, node in nodes {
     if row_named.has(node.name) { fail :duplicate_name(node.name) }
@@ -170,6 +172,8 @@ pub fn Diagnosis.alternatives(self) -> List<Text> { @ties.flat_map(tie => tie.al
 // Returns the cheapest explanation that overrules no certain report. Of several that cost the same,
 // it's the one that cuts off the least.
 pub fn SupplyTree.diagnose(self, reports: [Report]) -> Diagnosis fails ReportError {
+  claim terminates
+
   evidence = @locate(reports)
   problem = Problem { links: @links, reports: evidence }
   certain = Certainties.of(problem)
