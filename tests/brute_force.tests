@@ -1,14 +1,22 @@
 // Compares the package with a model that tries every set of faults. The model is written from the
 // spec's words, and shares no code with the package.
 import faultfinder {
-  Citation, Contradiction, Diagnosis, Fault, Node, Report, ReportError, SupplyTree,
+  Citation, Contradiction, Cost, Diagnosis, Fault, Node, Report, ReportError, SupplyTree,
 }
 import random
 
 data World { nodes: List<Node>, reports: List<Report> }
 
-// A forest of up to 7 nodes in any order. Costs are small, so that ties and zeros are common.
-fn random_world(seed: u64) -> World {
+// With these, ties and zeros are common.
+const small_costs: List<Cost> = [0, 1, 2, 3, 4]
+
+// Large costs that tie, or miss a tie by 1, and costs of different sizes side by side.
+fn costs_around(unit: Cost) -> List<Cost> {
+  [0, 1, 100, unit - 1, unit, unit, unit + 1, unit * 2, Int.max_value()]
+}
+
+// A forest of up to 7 nodes in any order, with each cost drawn from `costs`.
+fn random_world(seed: u64, costs: [Cost]) -> World {
   var rng = random.new(seed), nodes = List<Node>(), reports = List<Report>()
   size = 1 + rng.below(7)
   for n in 0..size {
@@ -16,7 +24,7 @@ fn random_world(seed: u64) -> World {
     nodes.push(Node {
       name: "n{n}",
       parent,
-      failure_cost: rng.below(5),
+      failure_cost: costs[rng.below(costs.size)],
       is_customer: rng.below(3) > 0,
     })
   }
@@ -26,7 +34,7 @@ fn random_world(seed: u64) -> World {
     reports.push(Report {
       node: "n{rng.below(size)}",
       is_working: rng.below(3) == 0,
-      doubt_cost: if rng.below(4) == 0 { none } else { rng.below(5) },
+      doubt_cost: if rng.below(4) == 0 { none } else { costs[rng.below(costs.size)] },
     })
   }
 
@@ -63,8 +71,9 @@ fn World.doubted(self, faults: [Text]) -> List<Citation> {
 }
 
 // Returns none if the faults overrule a certain report.
-fn World.cost(self, faults: [Text]) -> Int? {
-  var total = faults.sum(fault => @node(fault).failure_cost)
+fn World.cost(self, faults: [Text]) -> i128? {
+  var total: i128 = 0
+  for fault in faults { total += @node(fault).failure_cost }
   for doubted in @doubted(faults) { total += try @reports[doubted.index].doubt_cost }
   total
 }
@@ -165,9 +174,20 @@ fn check_contradictions(world: World, pairs: [Contradiction]) {
 
 test "agrees with trying every set of faults, on fixed worlds" {
   set_time_limit(120s)
-  for seed in 0..3_000 { check(random_world(u64(seed))) }
+  for seed in 0..3_000 { check(random_world(u64(seed), small_costs)) }
 }
 
 test "agrees with trying every set of faults, on generated worlds" (seed: u64) {
-  check(random_world(seed))
+  check(random_world(seed, small_costs))
+}
+
+test "agrees with trying every set of faults, with costs of every size" {
+  set_time_limit(120s)
+  for seed in 0..1_240 {
+    check(random_world(u64(seed), costs_around(1 << (seed % 62))))
+  }
+}
+
+test "agrees with trying every set of faults, with generated costs" (seed: u64, costs: [Cost; 3]) {
+  check(random_world(seed, costs))
 }

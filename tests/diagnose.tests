@@ -57,6 +57,22 @@ test "a certain report outweighs costs that add up past an Int" {
   expect cleared.faults == [] and cleared.cost == i128(most) * 2
 }
 
+test "no cost is capped, rounded or taken for certainty" {
+  var costs = List.filled_by(1_000, n => n + 1) + [Int.max_value() - 1]
+  for power in 3..=18 { costs.push(Int(10).pow(power)) }
+  for cost in costs {
+    dearer = cost + 1
+    blamed = SupplyTree([source("well", cost)]).diagnose([outage("well", dearer)])
+    expect blamed.suspects() == ["well"] and blamed.cost == cost
+
+    spared = SupplyTree([source("well", dearer)]).diagnose([outage("well", cost)])
+    expect spared.suspects() == [] and spared.ties == [] and spared.cost == cost
+
+    denied = town().diagnose([certain_outage("ann"), working("ann", cost)])
+    expect denied.doubted == [Citation { index: 1, node: "ann" }] and denied.cost == i128(cost) + 6
+  }
+}
+
 test "a customer can supply another, and a leaf needn't be a customer" {
   tree = SupplyTree([
     customer("barn", "farm", 9),
