@@ -58,6 +58,9 @@ or if certain reports contradict each other. Reports are named by their index in
 tie, you get the one that cuts off the least, so look at `ties` before you send a crew. An
 alternative takes the place of whichever suspected faults are beneath it, which may be none.
 
+Nodes and reports are listed in the order in which you gave them. Ties come in the order of each
+branch's first node in your list, whether or not the tie names that node.
+
 **Costs** are Ints from 0 up, in any unit. A negative one is a panic, so check a number from outside
 with `Cost.of(n)`. If a node fails, or a report is wrong, with a chance `p` of at most a half,
 `10 * ln((1 - p) / p)` rounded is a good cost: 22 for one in ten, and 69 for one in a thousand. The

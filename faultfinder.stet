@@ -140,7 +140,7 @@ pub data Diagnosis {
   faults: List<Fault>,
   // Outage reports that no fault explains, and working ones that it denies.
   doubted: List<Citation>,
-  ties: List<Tie>,
+  ties: List<Tie>,  // In the order of each branch's first node, whether or not the tie names it.
 }
 
 pub data Fault {

@@ -1,7 +1,7 @@
 // Compares the package with a model that tries every set of faults. The model is written from the
 // spec's words, and shares no code with the package.
 import faultfinder {
-  Citation, Contradiction, Cost, Diagnosis, Fault, Node, Report, ReportError, SupplyTree,
+  Citation, Contradiction, Cost, Diagnosis, Fault, Node, Report, ReportError, SupplyTree, Tie,
 }
 import random
 
@@ -117,6 +117,7 @@ fn check(world: World) {
   expect world.cost(faults) is some(cost) and found.cost == cost
   expect found.faults == faults.map(fault => world.describe(fault))
   expect found.doubted == world.doubted(faults)
+  expect found.affected() == faults.flat_map(fault => world.describe(fault).customers)
 
   // Whatever is blamed is out in every cheapest explanation.
   expect cheapest.all(other => faults.all(fault => world.is_out(other, fault)))
@@ -144,14 +145,19 @@ fn check_ties(world: World, found: Diagnosis, cheapest: [List<Text>]) {
   at_risk = spared.filter(name => cheapest.any(other => world.is_out(other, name)))
   expect found.ties.flat_map(tie => tie.maybe_affected).sorted() == at_risk.sorted()
 
-  // Each tie holds just what's beneath one of its alternatives.
-  for tie in found.ties {
-    expect tie.alternatives.any(head => {
-      tie.alternatives == alternatives.filter(name => world.supplies(head, name))
-        and tie.faults == unsure.filter(name => world.supplies(head, name))
-        and tie.maybe_affected == at_risk.filter(name => world.supplies(head, name))
-    })
-  }
+  // Each tie holds just what's beneath one of the highest alternatives. They come in the order of
+  // each branch's first node.
+  heads = alternatives
+    .filter(name => not alternatives.any(upper => upper != name and world.supplies(upper, name)))
+    .sorted_by(head => names.find_where(name => world.supplies(head, name)) else panic("no head"))
+  ties = heads.map(head => Tie {
+    alternatives: alternatives.filter(name => world.supplies(head, name)),
+    faults: unsure.filter(name => world.supplies(head, name)),
+    maybe_affected: at_risk.filter(name => world.supplies(head, name)),
+  })
+
+  expect found.ties == ties
+  expect found.alternatives() == ties.flat_map(tie => tie.alternatives)
 
   for alternative in alternatives {
     kept = faults.filter(fault => not world.supplies(alternative, fault))

@@ -26,6 +26,11 @@ test "two calls point to their main, and a silent neighbor is affected too" {
   expect found.cost == 10 and found.doubted == []
 }
 
+test "the customers of every fault are affected, fault by fault" {
+  found = town().diagnose([certain_outage("ann"), certain_outage("south")])
+  expect found.suspects() == ["south", "ann"] and found.affected() == ["dee", "eli", "ann"]
+}
+
 test "a weak outage report is doubted" {
   found = town().diagnose([outage("dee", 5)])
   expect found.faults == [] and found.doubted == [Citation { index: 0, node: "dee" }]

@@ -42,6 +42,18 @@ test "a fault can tie with doubting a report, and separate branches have separat
   ]
 }
 
+test "ties come in the order of each branch's first node, even one that the tie doesn't name" {
+  tree = SupplyTree([
+    equipment("hydrant", "west", 9),
+    source("east", 5),
+    source("west", 5),
+    source("center", 5),
+  ])
+
+  found = tree.diagnose([outage("center", 5), outage("east", 5), outage("west", 5)])
+  expect found.ties.map(tie => tie.alternatives.join(" ")) == ["west", "east", "center"]
+}
+
 test "a node that costs nothing is an alternative, unless it's already cut off" {
   tree = SupplyTree([source("well", 3), equipment("tap", "well", 0)])
   expect tree.diagnose([]).suspects() == [] and tree.diagnose([]).alternatives() == ["tap"]
