@@ -76,6 +76,20 @@ pub spec fn Problem.is_cut_off(self, failed: [Bool], node: Int) -> Bool {
   @parent(node) is some(parent) and @is_out(failed, parent)
 }
 
+// Whether a node is marked, and none above it is.
+pub spec fn Problem.is_top_mark(self, is_marked: [Bool], node: Int) -> Bool {
+  is_marked.get(node) == true and not @is_cut_off(is_marked, node)
+}
+
+// Whether `tops` gives, for each node, the highest marked node at it or above it.
+pub spec fn Problem.groups_by_top(self, is_marked: [Bool], tops: [Size?]) -> Bool {
+  tops.size == @links.size and every node in 0..tops.size {
+    (tops[node] is not some(top) or top < tops.size) and every top in 0..tops.size {
+      (tops[node] == top) == (@is_top_mark(is_marked, top) and @supplies(top, node))
+    }
+  }
+}
+
 pub spec fn Problem.overrules(self, failed: [Bool], report: Evidence) -> Bool {
   report.is_working == @is_out(failed, report.node)
 }

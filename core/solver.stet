@@ -49,7 +49,12 @@ pub fn solve(problem: Problem, certain: Certainties) -> Solution {
       }
   }
 
-  // Just the overruled reports are doubted, so an outage report is either explained or doubted.
+  claim problem.groups_by_top(result.is_fault, result.causes)
+
+  // Just the overruled reports are doubted, once each and in order, so an outage report is either
+  // explained or doubted.
+  claim every at in result.doubted { at < problem.reports.size }
+  claim is_rising(result.doubted)
   claim every at, report in problem.reports {
     result.doubted.has(at) == problem.overrules(result.is_fault, report)
   }
@@ -85,10 +90,12 @@ pub fn solve(problem: Problem, certain: Certainties) -> Solution {
     }
   }
 
-  // Just the nodes at or beneath an alternative are in a tie.
+  // Just the nodes at or beneath an alternative are in a tie, and it's the highest one's tie.
   claim every node, head in result.tie_heads {
     (head is not none) == problem.is_out(result.is_alternative, node)
   }
+
+  claim problem.groups_by_top(result.is_alternative, result.tie_heads)
 
   (choices, cost) = pass_up(problem, certain)
 
@@ -205,6 +212,7 @@ fn pass_down(problem: Problem, is_marked: [Bool]) -> List<Size?> {
   proved require is_marked.size == problem.links.size
   claim result.size == problem.links.size
   claim every node, found in result { is_highest(problem, is_marked, node, found) }
+  claim problem.groups_by_top(is_marked, result)
 
   var highest = List<Size?>()
   for node, link in problem.links {
@@ -217,6 +225,8 @@ fn pass_down(problem: Problem, is_marked: [Bool]) -> List<Size?> {
 
 fn doubted_reports(problem: Problem, causes: [Size?]) -> List<Size> {
   proved require causes.size == problem.links.size
+  claim every at in result { at < problem.reports.size }
+  claim is_rising(result)
   claim every at, report in problem.reports {
     result.has(at) == (report.is_working == (causes[report.node] is not none))
   }
@@ -228,4 +238,10 @@ fn doubted_reports(problem: Problem, causes: [Size?]) -> List<Size> {
   }
 
   doubted
+}
+
+pub spec fn is_rising(indexes: [Size]) -> Bool {
+  every later in 0..indexes.size {
+    every earlier in 0..later { indexes[earlier] < indexes[later] }
+  }
 }

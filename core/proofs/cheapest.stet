@@ -258,14 +258,10 @@ proof fn following_is_cheapest(problem: Problem, failed: [Bool]) {
 
 // What the pass down works out.
 
-spec fn is_top_mark(problem: Problem, is_marked: [Bool], node: Int) -> Bool {
-  is_marked.get(node) == true and not problem.is_cut_off(is_marked, node)
-}
-
 spec fn is_highest(problem: Problem, is_marked: [Bool], node: Int, found: Size?) -> Bool {
   top = found else return not problem.is_out(is_marked, node)
   problem.is_out(is_marked, node)
-    and is_top_mark(problem, is_marked, top)
+    and problem.is_top_mark(is_marked, top)
     and problem.supplies(top, node)
-    and (top == node) == is_top_mark(problem, is_marked, node)
+    and (top == node) == problem.is_top_mark(is_marked, node)
 }

@@ -72,12 +72,12 @@ spec fn differs_only_in_ties(
   node: Int,
 ) -> Bool {
   (not problem.is_out(is_fault, node) or problem.is_out(other, node))
-    and (not is_top_mark(problem, other, node)
+    and (not problem.is_top_mark(other, node)
       or is_fault.get(node) == true
       or is_alternative.get(node) == true)
     and (problem.is_out(is_alternative, node)
       or problem.is_out(other, node) == problem.is_out(is_fault, node)
-        and is_top_mark(problem, other, node) == (is_fault.get(node) == true))
+        and problem.is_top_mark(other, node) == (is_fault.get(node) == true))
 }
 
 proof fn differs_only_in_ties_at(
