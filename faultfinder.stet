@@ -60,12 +60,19 @@ pub fn SupplyTree.new(take nodes: List<Node>) -> SupplyTree fails TreeError {
 
   var row_named = Map<Text, Size>()
   for row, node in nodes {
+    invariant every _, named in row_named { named < row }
+
     if row_named.has(node.name) { fail :duplicate_name(node.name) }
     row_named[node.name] = row
   }
 
   var parent_rows = List<Size?>()
-  for node in nodes { parent_rows.push(parent_row(node, row_named)) }
+  for node in nodes {
+    invariant every parent in parent_rows { parent is not some(row) or row < nodes.size }
+
+    parent_rows.push(parent_row(node, row_named))
+  }
+
   rows = order.parents_first(parent_rows) catch found {
     fail :supply_loop(found.rows.map(row => nodes[row].name))
   }
