@@ -7,6 +7,8 @@ import ./core/order
 import ./core/problem { Evidence, Link, Problem }
 import ./core/solver { Solution }
 
+part terms, proofs/building
+
 // How reluctant you are to believe something: a whole number from 0 up, in any unit.
 pub type Cost = problem.Cost
 
@@ -53,22 +55,29 @@ pub type SupplyTree {
   position_of_row: List<Size>,
   links: List<Link>,
 }
+  claim indexes_names(@nodes, @row_named)
+  claim is_renumbering(@position_of_row, @nodes.size)
+  claim links_match(@nodes, @row_named, @position_of_row, @links)
+  claim problem.is_ordered(@links)
 
 // The nodes can be in any order, and there can be several sources.
 pub fn SupplyTree.new(take nodes: List<Node>) -> SupplyTree fails TreeError {
   claim terminates
+  claim if succeeds { result.nodes == old nodes }
+  claim if fails TreeError(error) { is_true_of(old nodes, error) }
 
   var row_named = Map<Text, Size>()
   for row, node in nodes {
-    invariant every _, named in row_named { named < row }
+    invariant indexes_names(nodes[..row], row_named)
 
     if row_named.has(node.name) { fail :duplicate_name(node.name) }
     row_named[node.name] = row
   }
 
   var parent_rows = List<Size?>()
-  for node in nodes {
-    invariant every parent in parent_rows { parent is not some(row) or row < nodes.size }
+  for at, node in nodes {
+    invariant parent_rows.size == at
+    invariant every row, parent in parent_rows { is_parent_row(nodes[row], row_named, parent) }
 
     parent_rows.push(parent_row(node, row_named))
   }
@@ -78,7 +87,13 @@ pub fn SupplyTree.new(take nodes: List<Node>) -> SupplyTree fails TreeError {
   }
 
   var position_of_row = List.filled(nodes.size, Size(0))
-  for position, row in rows { position_of_row[row] = position }
+  for position, row in rows {
+    invariant every done in 0..position { position_of_row[rows[done]] == done }
+
+    position_of_row[row] = position
+  }
+
+  prove every row, position in position_of_row { position < rows.size and rows[position] == row }
   links = rows.map(row => Link {
     parent: parent_rows[row].map(parent => position_of_row[parent]),
     failure_cost: nodes[row].failure_cost,

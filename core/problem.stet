@@ -16,7 +16,7 @@ pub fn Evidence.is_certainly_out(self) -> Bool { not @is_working and @doubt_cost
 pub data Problem { links: [Link], reports: [Evidence] }
   where is_ordered(links) and reports.all(report => report.node < links.size)
 
-fn is_ordered(links: [Link]) -> Bool {
+pub fn is_ordered(links: [Link]) -> Bool {
   every node, link in links { link.parent is not some(parent) or parent < node }
 }
 
