@@ -63,6 +63,7 @@ pub type SupplyTree {
 // The nodes can be in any order, and there can be several sources.
 pub fn SupplyTree.new(take nodes: List<Node>) -> SupplyTree fails TreeError {
   claim terminates
+  claim never panics
   claim if succeeds { result.nodes == old nodes }
   claim if fails TreeError(error) { is_true_of(old nodes, error) }
 
@@ -195,6 +196,7 @@ pub fn Diagnosis.alternatives(self) -> List<Text> { @ties.flat_map(tie => tie.al
 // it's the one that cuts off the least.
 pub fn SupplyTree.diagnose(self, reports: [Report]) -> Diagnosis fails ReportError {
   claim terminates
+  claim never panics
 
   evidence = @locate(reports)
   problem = Problem { links: @links, reports: evidence }
@@ -233,18 +235,32 @@ fn SupplyTree.faults_in(
   reports: [Report],
   evidence: [Evidence],
 ) -> List<Fault> {
+  proved require solution.is_fault.size == @nodes.size
+
   var fault_at = Map<Size, Fault>()
   for row, position in @position_of_row {
+    invariant every done in 0..row {
+      if solution.is_fault[@position_of_row[done]] { fault_at.has(@position_of_row[done]) }
+    }
+
     if solution.is_fault[position] { fault_at[position] = Fault { node: @nodes[row].name } }
   }
 
   for row, position in @position_of_row {
+    invariant every each in 0..@nodes.size {
+      if solution.is_fault[each] { fault_at.has(each) }
+    }
+
     if @nodes[row].is_customer and solution.causes[position] is some(cause) {
       fault_at[cause].customers.push(@nodes[row].name)
     }
   }
 
   for index, report in evidence {
+    invariant every each in 0..@nodes.size {
+      if solution.is_fault[each] { fault_at.has(each) }
+    }
+
     if not report.is_working and solution.causes[report.node] is some(cause) {
       fault_at[cause].explains.push(cite(reports, index))
     }

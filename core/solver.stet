@@ -153,6 +153,7 @@ pub fn solve(problem: Problem, certain: Certainties) -> Solution {
 // Returns each node's choice, and the lowest total cost.
 fn pass_up(problem: Problem, certain: Certainties) -> (List<Choice>, i128) {
   proved require certain.describes(problem)
+  claim never panics
   claim result.0.size == problem.links.size and result.1 == sources_cost(problem, 0)
   claim every node, choice in result.0 { choice == choice_at(problem, node) }
 
@@ -162,6 +163,14 @@ fn pass_up(problem: Problem, certain: Certainties) -> (List<Choice>, i128) {
     invariant every each, held in branches { held.holds(costs(problem, each, node)) }
     invariant every done in node..choices.size { choices[done] == choice_at(problem, done) }
     invariant total == sources_cost(problem, node)
+    invariant total >= 0
+      and fit_within(branches[..node], problem.reports.size + choices.size - node, total)
+
+    prove branches[node].larger_cost() <= branches[..node + 1].sum(each => each.larger_cost())
+    prove 0 <= branches[..node].sum(each => each.larger_cost())
+    prove if link.parent is some(parent) {
+      branches[parent].larger_cost() <= branches[..node].sum(each => each.larger_cost())
+    }
 
     branch = branches[node]
     if_failed = branch.if_out + link.failure_cost
@@ -180,13 +189,17 @@ fn pass_up(problem: Problem, certain: Certainties) -> (List<Choice>, i128) {
 
 // Starts each branch with just the reports about its own node.
 fn own_doubts(problem: Problem) -> List<Branch> {
+  claim never panics
+  claim fit_within(result, problem.reports.size, 0)
   claim result.size == problem.links.size
   claim every node, branch in result { branch.holds(own_costs(problem.reports, node)) }
 
   var branches = List.filled(problem.links.size, Branch {})
   for at, report in problem.reports {
     invariant every node, held in branches { held.holds(own_costs(problem.reports[..at], node)) }
+    invariant fit_within(branches, at, 0)
 
+    prove branches[report.node].larger_cost() <= branches.sum(each => each.larger_cost())
     cost = report.doubt_cost else continue  // `choose` honors the certain ones.
     edit branch = branches[report.node]
     if report.is_working { branch.if_out += cost } else { branch.if_working += cost }

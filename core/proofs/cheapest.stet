@@ -85,6 +85,16 @@ spec fn sources_cost(problem: Problem, next: Int) -> Int {
   }
 }
 
+// Why no sum overflows. Each cost is counted in one place at a time, which is a branch or the
+// total.
+
+spec fn Branch.larger_cost(self) -> Int { max(@if_out, @if_working) }
+
+spec fn fit_within(branches: [Branch], cost_count: Int, total: Int) -> Bool {
+  (every branch in branches { branch.if_out >= 0 and branch.if_working >= 0 })
+    and total + branches.sum(branch => branch.larger_cost()) <= cost_count * Int.max_value()
+}
+
 // The cost of any explanation.
 
 // What an explanation pays at a node, with the children from `next` on counted at their lowest.
