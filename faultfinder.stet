@@ -7,7 +7,7 @@ import ./core/order
 import ./core/problem { Evidence, Link, Problem }
 import ./core/solver { Solution }
 
-part terms, proofs/building
+part terms, proofs/building, proofs/numbering
 
 // How reluctant you are to believe something: a whole number from 0 up, in any unit.
 pub type Cost = problem.Cost
@@ -198,8 +198,23 @@ pub fn SupplyTree.diagnose(self, reports: [Report]) -> Diagnosis fails ReportErr
   claim terminates
   claim never panics
 
+  // The call is refused just if a node is unknown, or certain reports contradict each other.
+  claim if fails ReportError(error) {
+    match error {
+      :unknown_node(report) => report.is_from(reports) and not has_node(@nodes, report.node)
+      :contradictory(pairs) => pairs.size > 0 and @lists_contradictions(reports, pairs)
+    }
+  }
+
+  claim if succeeds {
+    every report in reports {
+      has_node(@nodes, report.node) and every other in reports { not @contradict(report, other) }
+    }
+  }
+
   evidence = @locate(reports)
   problem = Problem { links: @links, reports: evidence }
+  proof contradictions_agree(self, reports, problem)
   certain = Certainties.of(problem)
   conflicts = certainty.conflicts(problem, certain)
   if not conflicts.is_empty() {
@@ -219,8 +234,15 @@ pub fn SupplyTree.diagnose(self, reports: [Report]) -> Diagnosis fails ReportErr
 }
 
 fn SupplyTree.locate(self, reports: [Report]) -> List<Evidence> fails ReportError {
+  claim if succeeds { @locates(reports, result) }
+  claim if fails ReportError(error) {
+    error is :unknown_node(report) and report.is_from(reports) and not has_node(@nodes, report.node)
+  }
+
   var evidence = List<Evidence>()
   for index, report in reports {
+    invariant @locates(reports[..index], evidence)
+
     row = @row_named.get(report.node) else fail :unknown_node(cite(reports, index))
     node = @position_of_row[row]
     evidence.push(Evidence { node, is_working: report.is_working, doubt_cost: report.doubt_cost })

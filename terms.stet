@@ -23,3 +23,44 @@ spec fn has_node(nodes: [Node], name: Str) -> Bool {
 spec fn has_link(nodes: [Node], name: Str, parent: Str) -> Bool {
   any node in nodes { node.name == name and node.parent == parent }
 }
+
+spec fn parent_of(nodes: [Node], name: Str) -> Text? {
+  nodes.first_where(node => node.name == name)?.parent
+}
+
+// Whether `lower` is `upper` itself, or is beneath it.
+spec fn SupplyTree.supplies(self, upper: Str, lower: Str) -> Bool {
+  decreases @position(lower)
+
+  upper == lower or parent_of(@nodes, lower) is some(parent) and @supplies(upper, parent)
+}
+
+// Whether a citation has a report's index, and the node that that report is about.
+spec fn Citation.is_from(self, reports: [Report]) -> Bool {
+  @index < reports.size and @node == reports[@index].node
+}
+
+spec fn SupplyTree.contradict(self, outage: Report, working: Report) -> Bool {
+  outage.doubt_cost is none
+    and not outage.is_working
+    and working.doubt_cost is none
+    and working.is_working
+    and @supplies(outage.node, working.node)
+}
+
+// Whether each pair is a contradiction, and every contradicted report is in a pair.
+spec fn SupplyTree.lists_contradictions(self, reports: [Report], pairs: [Contradiction]) -> Bool {
+  (every pair in pairs {
+    pair.outage.is_from(reports)
+      and pair.working.is_from(reports)
+      and @contradict(reports[pair.outage.index], reports[pair.working.index])
+  })
+    and every outage in 0..reports.size {
+      every working in 0..reports.size {
+        if @contradict(reports[outage], reports[working]) {
+          (any pair in pairs { pair.outage.index == outage })
+            and any pair in pairs { pair.working.index == working }
+        }
+      }
+    }
+}
