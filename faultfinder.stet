@@ -212,6 +212,11 @@ pub fn SupplyTree.diagnose(self, reports: [Report]) -> Diagnosis fails ReportErr
     }
   }
 
+  // No certain report is overruled, and no explanation that honors them costs less.
+  claim if succeeds {
+    @is_cheapest(reports, result.suspects()) and result.cost == @cost(reports, result.suspects())
+  }
+
   evidence = @locate(reports)
   problem = Problem { links: @links, reports: evidence }
   proof contradictions_agree(self, reports, problem)
@@ -225,6 +230,8 @@ pub fn SupplyTree.diagnose(self, reports: [Report]) -> Diagnosis fails ReportErr
   }
 
   solution = solver.solve(problem, certain)
+  proof marked_names_agree(self, solution.is_fault)
+  proof cheapest_by_names(self, reports, problem, @marked(solution.is_fault), solution.is_fault)
   Diagnosis {
     cost: solution.cost,
     faults: @faults_in(solution, reports, evidence),
@@ -258,9 +265,13 @@ fn SupplyTree.faults_in(
   evidence: [Evidence],
 ) -> List<Fault> {
   proved require solution.is_fault.size == @nodes.size
+  claim result.map(fault => fault.node) == @marked(solution.is_fault)
 
   var fault_at = Map<Size, Fault>()
   for row, position in @position_of_row {
+    invariant fault_at.values().map(fault => fault.node)
+      == names_where(@nodes[..row], node => solution.is_fault.get(@position(node.name)) == true)
+    invariant every done in row..@nodes.size { not fault_at.has(@position_of_row[done]) }
     invariant every done in 0..row {
       if solution.is_fault[@position_of_row[done]] { fault_at.has(@position_of_row[done]) }
     }
@@ -269,6 +280,7 @@ fn SupplyTree.faults_in(
   }
 
   for row, position in @position_of_row {
+    invariant fault_at.values().map(fault => fault.node) == @marked(solution.is_fault)
     invariant every each in 0..@nodes.size {
       if solution.is_fault[each] { fault_at.has(each) }
     }
@@ -279,6 +291,7 @@ fn SupplyTree.faults_in(
   }
 
   for index, report in evidence {
+    invariant fault_at.values().map(fault => fault.node) == @marked(solution.is_fault)
     invariant every each in 0..@nodes.size {
       if solution.is_fault[each] { fault_at.has(each) }
     }

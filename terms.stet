@@ -64,3 +64,35 @@ spec fn SupplyTree.lists_contradictions(self, reports: [Report], pairs: [Contrad
       }
     }
 }
+
+// An explanation is a list of the names of the nodes that have failed.
+spec fn SupplyTree.is_out(self, faults: [Text], name: Str) -> Bool {
+  any fault in faults { @supplies(fault, name) }
+}
+
+spec fn SupplyTree.overrules(self, faults: [Text], report: Report) -> Bool {
+  report.is_working == @is_out(faults, report.node)
+}
+
+// Whether an explanation overrules no certain report.
+spec fn SupplyTree.allows(self, reports: [Report], faults: [Text]) -> Bool {
+  every report in reports {
+    report.doubt_cost is not none or not @overrules(faults, report)
+  }
+}
+
+spec fn SupplyTree.cost(self, reports: [Report], faults: [Text]) -> Int {
+  @nodes.sum(node => if faults.has(node.name) { node.failure_cost } else { 0 })
+    + reports.sum(report => if @overrules(faults, report) { report.doubt_cost else 0 } else { 0 })
+}
+
+spec fn SupplyTree.is_cheapest(self, reports: [Report], faults: [Text]) -> Bool {
+  @allows(reports, faults) and every other: List<Text> {
+    not @allows(reports, other) or @cost(reports, faults) <= @cost(reports, other)
+  }
+}
+
+// The names of some of the nodes, in the order in which they were given.
+spec fn names_where(nodes: [Node], matches: fn(Node) -> Bool) -> [Text] {
+  nodes.filter(matches).map(node => node.name)
+}

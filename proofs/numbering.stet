@@ -41,3 +41,116 @@ proof fn contradictions_agree(tree: SupplyTree, reports: [Report], problem: Prob
     supplies_agrees(tree, problem, reports[outage].node, reports[working].node)
   }
 }
+
+// Whether an explanation by names, and one by positions, blame the same nodes.
+spec fn SupplyTree.marks(self, faults: [Text], failed: [Bool]) -> Bool {
+  failed.size == @nodes.size
+    and every row, node in @nodes { failed[@position_of_row[row]] == faults.has(node.name) }
+}
+
+spec fn SupplyTree.marks_for(self, faults: [Text]) -> [Bool] {
+  claim @marks(faults, result)
+
+  range_list(0, @nodes.size).map(position => any fault in faults { @position(fault) == position })
+}
+
+// The names of the nodes whose positions are marked.
+spec fn SupplyTree.marked(self, is_marked: [Bool]) -> [Text] {
+  names_where(@nodes, node => is_marked.get(@position(node.name)) == true)
+}
+
+proof fn marked_names_agree(tree: SupplyTree, is_marked: [Bool]) {
+  require is_marked.size == tree.nodes.size
+  claim tree.marks(tree.marked(is_marked), is_marked)
+  claim every name in tree.marked(is_marked) { tree.row_named.has(name) }
+}
+
+proof fn is_out_agrees(
+  tree: SupplyTree,
+  problem: Problem,
+  faults: [Text],
+  failed: [Bool],
+  name: Str,
+) {
+  require problem.links == tree.links, tree.marks(faults, failed), tree.row_named.has(name)
+  decreases tree.position(name)
+  claim tree.is_out(faults, name) == problem.is_out(failed, tree.position(name))
+
+  if parent_of(tree.nodes, name) is some(parent) {
+    is_out_agrees(tree, problem, faults, failed, parent)
+  }
+}
+
+proof fn counted_once(numbers: [Int], number: Int) {
+  require numbers.all_distinct(each => each)
+  decreases numbers.size
+  claim numbers.count_of(number) == Int(numbers.has(number))
+
+  if numbers.size > 0 { counted_once(numbers[..numbers.size - 1], number) }
+}
+
+proof fn same_members_are_permutation(a: [Int], b: [Int]) {
+  require a.all_distinct(each => each), b.all_distinct(each => each)
+  require every number in a { b.has(number) }, every number in b { a.has(number) }
+  claim is_permutation(a, b)
+
+  prove every number in a + b { a.count_of(number) == b.count_of(number) } by {
+    counted_once(a, number)
+    counted_once(b, number)
+  }
+}
+
+proof fn failure_costs_agree(tree: SupplyTree, problem: Problem, faults: [Text], failed: [Bool]) {
+  require problem.links == tree.links, tree.marks(faults, failed)
+  claim tree.nodes.sum(node => if faults.has(node.name) { node.failure_cost } else { 0 })
+    == range_list(0, problem.links.size).sum(node => problem.failure_cost(failed, node))
+
+  positions = tree.position_of_row.map(position => Int(position))
+  prove every position in positions { range_list(0, problem.links.size)[position] == position }
+  same_members_are_permutation(positions, range_list(0, problem.links.size))
+  permutation_sum(
+    positions,
+    range_list(0, problem.links.size),
+    node => problem.failure_cost(failed, node),
+  )
+  prove tree.nodes.map(node => if faults.has(node.name) { node.failure_cost } else { 0 })
+    == positions.map(node => problem.failure_cost(failed, node))
+}
+
+proof fn costs_agree(
+  tree: SupplyTree,
+  reports: [Report],
+  problem: Problem,
+  faults: [Text],
+  failed: [Bool],
+) {
+  require tree.poses(reports, problem), tree.marks(faults, failed)
+  claim every at, report in reports {
+    tree.overrules(faults, report) == problem.overrules(failed, problem.reports[at])
+  } by {
+    is_out_agrees(tree, problem, faults, failed, report.node)
+  }
+
+  claim tree.allows(reports, faults) == problem.allows(failed)
+  claim tree.cost(reports, faults) == problem.cost(failed)
+
+  failure_costs_agree(tree, problem, faults, failed)
+}
+
+proof fn cheapest_by_names(
+  tree: SupplyTree,
+  reports: [Report],
+  problem: Problem,
+  faults: [Text],
+  failed: [Bool],
+) {
+  require tree.poses(reports, problem), tree.marks(faults, failed), problem.is_cheapest(failed)
+  claim tree.is_cheapest(reports, faults) and tree.cost(reports, faults) == problem.cost(failed)
+
+  costs_agree(tree, reports, problem, faults, failed)
+  prove every other: List<Text> {
+    if tree.allows(reports, other) { problem.cost(failed) <= tree.cost(reports, other) }
+  } by {
+    costs_agree(tree, reports, problem, other, tree.marks_for(other))
+  }
+}
