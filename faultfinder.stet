@@ -7,7 +7,7 @@ import ./core/order
 import ./core/problem { Evidence, Link, Problem }
 import ./core/solver { Solution }
 
-part terms, proofs/building, proofs/numbering
+part terms, proofs/building, proofs/numbering, proofs/gathering
 
 // How reluctant you are to believe something: a whole number from 0 up, in any unit.
 pub type Cost = problem.Cost
@@ -217,6 +217,33 @@ pub fn SupplyTree.diagnose(self, reports: [Report]) -> Diagnosis fails ReportErr
     @is_cheapest(reports, result.suspects()) and result.cost == @cost(reports, result.suspects())
   }
 
+  // The faults are nodes of the tree, once each and in order, and none is beneath another.
+  claim if succeeds {
+    result.suspects() == names_where(@nodes, node => result.suspects().has(node.name))
+      and every fault in result.suspects() { @is_highest(result.suspects(), fault) }
+  }
+
+  // Each fault lists just its own customers and outage reports.
+  claim if succeeds {
+    every fault in result.faults {
+      fault.customers == @customers_of(fault.node, @nodes) and @lists_outages(reports, fault)
+    }
+  }
+
+  // Just the overruled reports are doubted.
+  claim if succeeds {
+    cites_just(result.doubted, reports, report => @overrules(result.suspects(), report))
+  }
+
+  // No call is lost. Each outage report is either explained or doubted, and never both.
+  claim if succeeds {
+    every index, report in reports {
+      report.is_working
+        or cites(result.doubted, index)
+          != any fault in result.faults { cites(fault.explains, index) }
+    }
+  }
+
   evidence = @locate(reports)
   problem = Problem { links: @links, reports: evidence }
   proof contradictions_agree(self, reports, problem)
@@ -232,6 +259,9 @@ pub fn SupplyTree.diagnose(self, reports: [Report]) -> Diagnosis fails ReportErr
   solution = solver.solve(problem, certain)
   proof marked_names_agree(self, solution.is_fault)
   proof cheapest_by_names(self, reports, problem, @marked(solution.is_fault), solution.is_fault)
+  proof costs_agree(self, reports, problem, @marked(solution.is_fault), solution.is_fault)
+  proof faults_are_not_nested(self, problem, solution.is_fault)
+  proof groups_agree(self, problem, solution.is_fault, solution.causes)
   Diagnosis {
     cost: solution.cost,
     faults: @faults_in(solution, reports, evidence),
@@ -264,25 +294,38 @@ fn SupplyTree.faults_in(
   reports: [Report],
   evidence: [Evidence],
 ) -> List<Fault> {
-  proved require solution.is_fault.size == @nodes.size
-  claim result.map(fault => fault.node) == @marked(solution.is_fault)
+  spec names = @marked(solution.is_fault)
+  proved require solution.is_fault.size == @nodes.size, @locates(reports, evidence)
+  proved require @groups(names, solution.causes), every name in names { @is_highest(names, name) }
+  claim never panics
+  claim result.map(fault => fault.node) == names
+  claim every fault in result {
+    fault.customers == @customers_of(fault.node, @nodes) and @lists_outages(reports, fault)
+  }
 
+  proof marked_names_agree(self, solution.is_fault)
   var fault_at = Map<Size, Fault>()
   for row, position in @position_of_row {
     invariant fault_at.values().map(fault => fault.node)
       == names_where(@nodes[..row], node => solution.is_fault.get(@position(node.name)) == true)
-    invariant every done in row..@nodes.size { not fault_at.has(@position_of_row[done]) }
-    invariant every done in 0..row {
-      if solution.is_fault[@position_of_row[done]] { fault_at.has(@position_of_row[done]) }
+    invariant every each, at in @position_of_row {
+      fault_at.has(at) == (each < row and solution.is_fault[at])
+    }
+
+    invariant every at, fault in fault_at {
+      @position(fault.node) == at
+        and solution.is_fault.get(at) == true
+        and fault.customers.is_empty()
+        and fault.explains.is_empty()
     }
 
     if solution.is_fault[position] { fault_at[position] = Fault { node: @nodes[row].name } }
   }
 
   for row, position in @position_of_row {
-    invariant fault_at.values().map(fault => fault.node) == @marked(solution.is_fault)
-    invariant every each in 0..@nodes.size {
-      if solution.is_fault[each] { fault_at.has(each) }
+    invariant @holds_faults(solution.is_fault, fault_at)
+    invariant every _, fault in fault_at {
+      fault.customers == @customers_of(fault.node, @nodes[..row]) and fault.explains.is_empty()
     }
 
     if @nodes[row].is_customer and solution.causes[position] is some(cause) {
@@ -291,10 +334,9 @@ fn SupplyTree.faults_in(
   }
 
   for index, report in evidence {
-    invariant fault_at.values().map(fault => fault.node) == @marked(solution.is_fault)
-    invariant every each in 0..@nodes.size {
-      if solution.is_fault[each] { fault_at.has(each) }
-    }
+    invariant @holds_faults(solution.is_fault, fault_at)
+    invariant every _, fault in fault_at { fault.customers == @customers_of(fault.node, @nodes) }
+    invariant every _, fault in fault_at { @lists_outages(reports[..index], fault) }
 
     if not report.is_working and solution.causes[report.node] is some(cause) {
       fault_at[cause].explains.push(cite(reports, index))
@@ -305,6 +347,10 @@ fn SupplyTree.faults_in(
 }
 
 fn SupplyTree.ties_in(self, solution: Solution) -> List<Tie> {
+  proved require solution.is_fault.size == @nodes.size, solution.causes.size == @nodes.size
+  proved require solution.is_alternative.size == @nodes.size, solution.tie_heads.size == @nodes.size
+  claim never panics
+
   var tie_at = Map<Size, Tie>()
   for row, node in @nodes {
     position = @position_of_row[row]

@@ -96,3 +96,35 @@ spec fn SupplyTree.is_cheapest(self, reports: [Report], faults: [Text]) -> Bool 
 spec fn names_where(nodes: [Node], matches: fn(Node) -> Bool) -> [Text] {
   nodes.filter(matches).map(node => node.name)
 }
+
+// Whether `citations` are just the reports that match, once each and in order.
+spec fn cites_just(citations: [Citation], reports: [Report], matches: fn(Report) -> Bool) -> Bool {
+  (every at, citation in citations {
+    citation.is_from(reports)
+      and matches(reports[citation.index])
+      and every earlier in 0..at { citations[earlier].index < citation.index }
+  }) and every index, report in reports { not matches(report) or cites(citations, index) }
+}
+
+spec fn cites(citations: [Citation], index: Int) -> Bool {
+  any citation in citations { citation.index == index }
+}
+
+// The customers among `nodes` that a fault cuts off.
+spec fn SupplyTree.customers_of(self, fault: Str, nodes: [Node]) -> [Text] {
+  names_where(nodes, node => node.is_customer and @supplies(fault, node.name))
+}
+
+// Whether a fault lists just the outage reports at it or beneath it.
+spec fn SupplyTree.lists_outages(self, reports: [Report], fault: Fault) -> Bool {
+  cites_just(
+    fault.explains,
+    reports,
+    report => not report.is_working and @supplies(fault.node, report.node),
+  )
+}
+
+// Whether a name is one of `names`, and no other of them is above it.
+spec fn SupplyTree.is_highest(self, names: [Text], name: Text) -> Bool {
+  names.has(name) and every upper in names { upper == name or not @supplies(upper, name) }
+}

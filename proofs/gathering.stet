@@ -1,0 +1,99 @@
+// Why the faults and the ties list what the core found.
+
+part of faultfinder
+
+spec fn SupplyTree.has_position(self, names: [Text], position: Int) -> Bool {
+  any name in names { @position(name) == position }
+}
+
+// Whether `tops` gives, for each node, the position of the highest of `names` at it or above it.
+spec fn SupplyTree.groups(self, names: [Text], tops: [Size?]) -> Bool {
+  tops.size == @nodes.size
+    and (every found in tops { found is not some(top) or @has_position(names, top) })
+    and every row, node in @nodes {
+      every top_row, top in @nodes {
+        (tops[@position_of_row[row]] == @position_of_row[top_row])
+          == (@is_highest(names, top.name) and @supplies(top.name, node.name))
+      }
+    }
+}
+
+// Whether `fault_at` has each fault under its position, in the order of the nodes.
+spec fn SupplyTree.holds_faults(self, is_fault: [Bool], fault_at: Map<Size, Fault>) -> Bool {
+  fault_at.values().map(fault => fault.node) == @marked(is_fault)
+    and (every position, is_marked in is_fault { not is_marked or fault_at.has(position) })
+    and every position, fault in fault_at {
+      @position(fault.node) == position and is_fault.get(position) == true
+    }
+}
+
+proof fn marked_has_name(tree: SupplyTree, is_marked: [Bool], position: Size) {
+  require is_marked.size == tree.nodes.size, is_marked.get(position) == true
+  claim tree.has_position(tree.marked(is_marked), position)
+
+  marked_names_agree(tree, is_marked)
+  prove tree.position_of_row.has(position)
+  if tree.position_of_row.find(position) is some(row) {
+    prove tree.position(tree.nodes[row].name) == position
+    prove tree.marked(is_marked).has(tree.nodes[row].name)
+  }
+}
+
+proof fn highest_agrees(
+  tree: SupplyTree,
+  problem: Problem,
+  names: [Text],
+  is_marked: [Bool],
+  name: Text,
+) {
+  require problem.links == tree.links, tree.marks(names, is_marked), tree.row_named.has(name)
+  claim tree.is_highest(names, name) == problem.is_top_mark(is_marked, tree.position(name))
+
+  if parent_of(tree.nodes, name) is some(parent) {
+    is_out_agrees(tree, problem, names, is_marked, parent)
+    supplies_agrees(tree, problem, name, parent)
+  }
+}
+
+proof fn groups_agree(tree: SupplyTree, problem: Problem, is_marked: [Bool], tops: [Size?]) {
+  require problem.links == tree.links, is_marked.size == tree.nodes.size
+  require problem.groups_by_top(is_marked, tops)
+  claim tree.groups(tree.marked(is_marked), tops)
+
+  names = tree.marked(is_marked)
+  marked_names_agree(tree, is_marked)
+  prove every row, node in tree.nodes {
+    every top_row, top in tree.nodes {
+      (tops[tree.position_of_row[row]] == tree.position_of_row[top_row])
+        == (tree.is_highest(names, top.name) and tree.supplies(top.name, node.name))
+    }
+  } by {
+    highest_agrees(tree, problem, names, is_marked, top.name)
+    supplies_agrees(tree, problem, top.name, node.name)
+  }
+
+  prove every found in tops {
+    if found is some(top) { tree.has_position(names, top) }
+  } by {
+    if found is some(top) { marked_has_name(tree, is_marked, top) }
+  }
+}
+
+proof fn faults_are_not_nested(tree: SupplyTree, problem: Problem, is_fault: [Bool]) {
+  require problem.links == tree.links, is_fault.size == tree.nodes.size
+  require every upper in 0..is_fault.size {
+    every lower in 0..is_fault.size {
+      if is_fault[upper] and is_fault[lower] and problem.supplies(upper, lower) { upper == lower }
+    }
+  }
+
+  claim every fault in tree.marked(is_fault) { tree.is_highest(tree.marked(is_fault), fault) }
+
+  faults = tree.marked(is_fault)
+  marked_names_agree(tree, is_fault)
+  prove every upper in faults {
+    every lower in faults { upper == lower or not tree.supplies(upper, lower) }
+  } by {
+    supplies_agrees(tree, problem, upper, lower)
+  }
+}
