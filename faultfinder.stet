@@ -7,7 +7,7 @@ import ./core/order
 import ./core/problem { Evidence, Link, Problem }
 import ./core/solver { Solution }
 
-part terms, proofs/building, proofs/numbering, proofs/gathering
+part terms, proofs/building, proofs/numbering, proofs/gathering, proofs/alternatives, proofs/ties
 
 // How reluctant you are to believe something: a whole number from 0 up, in any unit.
 pub type Cost = problem.Cost
@@ -244,6 +244,11 @@ pub fn SupplyTree.diagnose(self, reports: [Report]) -> Diagnosis fails ReportErr
     }
   }
 
+  // The ties hold just the nodes that it would be as cheap to blame, branch by branch.
+  claim if succeeds {
+    @lists_ties(result.suspects(), @alternatives_to(reports, result.suspects()), result.ties)
+  }
+
   evidence = @locate(reports)
   problem = Problem { links: @links, reports: evidence }
   proof contradictions_agree(self, reports, problem)
@@ -262,6 +267,8 @@ pub fn SupplyTree.diagnose(self, reports: [Report]) -> Diagnosis fails ReportErr
   proof costs_agree(self, reports, problem, @marked(solution.is_fault), solution.is_fault)
   proof faults_are_not_nested(self, problem, solution.is_fault)
   proof groups_agree(self, problem, solution.is_fault, solution.causes)
+  proof groups_agree(self, problem, solution.is_alternative, solution.tie_heads)
+  proof alternatives_agree(self, reports, problem, solution)
   Diagnosis {
     cost: solution.cost,
     faults: @faults_in(solution, reports, evidence),
@@ -294,11 +301,9 @@ fn SupplyTree.faults_in(
   reports: [Report],
   evidence: [Evidence],
 ) -> List<Fault> {
-  spec names = @marked(solution.is_fault)
-  proved require solution.is_fault.size == @nodes.size, @locates(reports, evidence)
-  proved require @groups(names, solution.causes), every name in names { @is_highest(names, name) }
+  proved require @is_grouped(solution), @locates(reports, evidence)
   claim never panics
-  claim result.map(fault => fault.node) == names
+  claim result.map(fault => fault.node) == @marked(solution.is_fault)
   claim every fault in result {
     fault.customers == @customers_of(fault.node, @nodes) and @lists_outages(reports, fault)
   }
@@ -347,20 +352,24 @@ fn SupplyTree.faults_in(
 }
 
 fn SupplyTree.ties_in(self, solution: Solution) -> List<Tie> {
-  proved require solution.is_fault.size == @nodes.size, solution.causes.size == @nodes.size
-  proved require solution.is_alternative.size == @nodes.size, solution.tie_heads.size == @nodes.size
+  proved require @is_grouped(solution)
   claim never panics
+  claim @lists_ties(@marked(solution.is_fault), @marked(solution.is_alternative), result)
 
   var tie_at = Map<Size, Tie>()
   for row, node in @nodes {
+    invariant @holds_ties(solution, @nodes[..row], tie_at)
+
     position = @position_of_row[row]
     head = solution.tie_heads[position] else continue
+    prove tie_at.has(head) or @is_tie_at(solution, @nodes[..row], head, Tie {})
     edit tie = tie_at.get_or_insert(head, Tie {})
     if solution.is_alternative[position] { tie.alternatives.push(node.name) }
     if solution.is_fault[position] { tie.faults.push(node.name) }
     if node.is_customer and solution.causes[position] is none { tie.maybe_affected.push(node.name) }
   }
 
+  proof ties_agree(self, solution, tie_at)
   tie_at.values()
 }
 

@@ -128,3 +128,47 @@ spec fn SupplyTree.lists_outages(self, reports: [Report], fault: Fault) -> Bool 
 spec fn SupplyTree.is_highest(self, names: [Text], name: Text) -> Bool {
   names.has(name) and every upper in names { upper == name or not @supplies(upper, name) }
 }
+
+// The explanation that has a fault at `name`, in place of any that are beneath it.
+spec fn SupplyTree.blaming(self, faults: [Text], name: Text) -> [Text] {
+  faults.filter(fault => not @supplies(name, fault)) + [name]
+}
+
+// Whether `faults` leave a node working, though it would be cheapest to blame it too.
+spec fn SupplyTree.is_alternative(self, reports: [Report], faults: [Text], name: Text) -> Bool {
+  not @is_out(faults, name) and @is_cheapest(reports, @blaming(faults, name))
+}
+
+spec fn SupplyTree.alternatives_to(self, reports: [Report], faults: [Text]) -> [Text] {
+  names_where(@nodes, node => @is_alternative(reports, faults, node.name))
+}
+
+// Whether a tie lists just what's at or beneath `head`.
+spec fn SupplyTree.is_tie_under(
+  self,
+  faults: [Text],
+  alternatives: [Text],
+  head: Str,
+  tie: Tie,
+) -> Bool {
+  tie.alternatives
+      == names_where(@nodes, node => @supplies(head, node.name) and alternatives.has(node.name))
+    and tie.faults
+      == names_where(@nodes, node => @supplies(head, node.name) and faults.has(node.name))
+    and tie.maybe_affected == names_where(
+      @nodes,
+      node => @supplies(head, node.name) and node.is_customer and not @is_out(faults, node.name),
+    )
+}
+
+// Whether each tie is the branch of a highest alternative, and each alternative is in a tie.
+spec fn SupplyTree.lists_ties(self, faults: [Text], alternatives: [Text], ties: [Tie]) -> Bool {
+  (every tie in ties {
+    any head in alternatives {
+      @is_highest(alternatives, head) and @is_tie_under(faults, alternatives, head, tie)
+    }
+  })
+    and every name in alternatives {
+      any tie in ties { tie.alternatives.has(name) }
+    }
+}

@@ -74,6 +74,9 @@ pub fn solve(problem: Problem, certain: Certainties) -> Solution {
     }
   }
 
+  // Every such node is an alternative.
+  claim result.has_every_alternative(problem)
+
   // Any other cheapest explanation cuts off at least as much, blames only faults and alternatives
   // (apart from nodes that it has cut off), and outside the ties, has every fault that this one
   // has.
@@ -138,6 +141,14 @@ pub fn solve(problem: Problem, certain: Certainties) -> Solution {
     }
   } by {
     cheapest_differs_only_in_ties(problem, is_fault, is_alternative, other)
+  }
+
+  prove every node, is_tied in is_alternative {
+    if not problem.is_out(is_fault, node) and problem.is_cheapest(problem.blaming(is_fault, node)) {
+      is_tied
+    }
+  } by {
+    cheapest_blame_is_alternative(problem, is_fault, is_alternative, node)
   }
 
   Solution {
@@ -251,6 +262,14 @@ fn doubted_reports(problem: Problem, causes: [Size?]) -> List<Size> {
   }
 
   doubted
+}
+
+pub spec fn Solution.has_every_alternative(self, problem: Problem) -> Bool {
+  @is_alternative.size == problem.links.size and every node, is_alternative in @is_alternative {
+    is_alternative
+      == (not problem.is_out(@is_fault, node)
+        and problem.is_cheapest(problem.blaming(@is_fault, node)))
+  }
 }
 
 pub spec fn is_rising(indexes: [Size]) -> Bool {

@@ -27,6 +27,20 @@ spec fn SupplyTree.holds_faults(self, is_fault: [Bool], fault_at: Map<Size, Faul
     }
 }
 
+// What gathering needs of the core's answer.
+spec fn SupplyTree.is_grouped(self, solution: Solution) -> Bool {
+  faults = @marked(solution.is_fault)
+  alternatives = @marked(solution.is_alternative)
+  solution.is_fault.size == @nodes.size
+    and solution.is_alternative.size == @nodes.size
+    and @groups(faults, solution.causes)
+    and @groups(alternatives, solution.tie_heads)
+    and (every name in faults { @is_highest(faults, name) })
+    and every position, is_alternative in solution.is_alternative {
+      not is_alternative or solution.tie_heads[position] is not none
+    }
+}
+
 proof fn marked_has_name(tree: SupplyTree, is_marked: [Bool], position: Size) {
   require is_marked.size == tree.nodes.size, is_marked.get(position) == true
   claim tree.has_position(tree.marked(is_marked), position)

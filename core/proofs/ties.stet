@@ -118,3 +118,20 @@ proof fn cheapest_differs_only_in_ties(
     differs_only_in_ties_at(problem, is_fault, is_alternative, other, node)
   }
 }
+
+proof fn cheapest_blame_is_alternative(
+  problem: Problem,
+  is_fault: List<Bool>,
+  is_alternative: [Bool],
+  node: Int,
+) {
+  require problem.is_consistent(), is_answer(problem, is_fault, is_alternative)
+  require 0 <= node < problem.links.size, not problem.is_out(is_fault, node)
+  require problem.is_cheapest(problem.blaming(is_fault, node))
+  claim is_alternative[node]
+
+  cheapest_differs_only_in_ties(problem, is_fault, is_alternative, problem.blaming(is_fault, node))
+  if problem.parent(node) is some(parent) {
+    blaming_adds_one_branch(problem, is_fault, node, parent)
+  }
+}

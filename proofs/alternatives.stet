@@ -1,0 +1,83 @@
+// Why the core's alternatives are just the names that it would be as cheap to blame.
+
+part of faultfinder
+
+proof fn blaming_agrees(tree: SupplyTree, problem: Problem, is_fault: [Bool], name: Text) {
+  require problem.links == tree.links, is_fault.size == tree.nodes.size, tree.row_named.has(name)
+  claim tree.marks(
+    tree.blaming(tree.marked(is_fault), name),
+    problem.blaming(is_fault, tree.position(name)),
+  )
+
+  marked_names_agree(tree, is_fault)
+  prove every row, node in tree.nodes {
+    problem.blaming(is_fault, tree.position(name))[tree.position_of_row[row]]
+      == tree.blaming(tree.marked(is_fault), name).has(node.name)
+  } by {
+    supplies_agrees(tree, problem, name, node.name)
+  }
+}
+
+// An explanation that's cheapest by names costs no more than `best`, so it's cheapest in the core.
+proof fn cheapest_by_positions(
+  tree: SupplyTree,
+  reports: [Report],
+  problem: Problem,
+  best: [Bool],
+  faults: [Text],
+  failed: [Bool],
+) {
+  require tree.poses(reports, problem), problem.is_cheapest(best), tree.marks(faults, failed)
+  claim tree.is_cheapest(reports, faults) == problem.is_cheapest(failed)
+
+  marked_names_agree(tree, best)
+  costs_agree(tree, reports, problem, tree.marked(best), best)
+  costs_agree(tree, reports, problem, faults, failed)
+  if problem.is_cheapest(failed) { cheapest_by_names(tree, reports, problem, faults, failed) }
+}
+
+proof fn alternative_agrees(
+  tree: SupplyTree,
+  reports: [Report],
+  problem: Problem,
+  solution: Solution,
+  name: Text,
+) {
+  require tree.poses(reports, problem), problem.is_cheapest(solution.is_fault)
+  require solution.has_every_alternative(problem), tree.row_named.has(name)
+  claim tree.is_alternative(reports, tree.marked(solution.is_fault), name)
+    == (solution.is_alternative.get(tree.position(name)) == true)
+
+  faults = tree.marked(solution.is_fault)
+  blamed = problem.blaming(solution.is_fault, tree.position(name))
+  marked_names_agree(tree, solution.is_fault)
+  is_out_agrees(tree, problem, faults, solution.is_fault, name)
+  blaming_agrees(tree, problem, solution.is_fault, name)
+  cheapest_by_positions(
+    tree,
+    reports,
+    problem,
+    solution.is_fault,
+    tree.blaming(faults, name),
+    blamed,
+  )
+}
+
+proof fn alternatives_agree(
+  tree: SupplyTree,
+  reports: [Report],
+  problem: Problem,
+  solution: Solution,
+) {
+  require tree.poses(reports, problem), problem.is_cheapest(solution.is_fault)
+  require solution.has_every_alternative(problem)
+  claim tree.alternatives_to(reports, tree.marked(solution.is_fault))
+    == tree.marked(solution.is_alternative)
+
+  prove every node in tree.nodes {
+    tree.is_alternative(reports, tree.marked(solution.is_fault), node.name)
+      == (solution.is_alternative.get(tree.position(node.name)) == true)
+  } by {
+    alternative_agrees(tree, reports, problem, solution, node.name)
+  }
+}

@@ -1,0 +1,109 @@
+// Why the ties list what the core found.
+
+part of faultfinder
+
+spec fn SupplyTree.is_in_tie(self, solution: Solution, top: Size, node: Node) -> Bool {
+  solution.tie_heads.get(@position(node.name)) is some(head) and head == top
+}
+
+// Whether a tie lists just those of `nodes` that the core put under `top`.
+spec fn SupplyTree.is_tie_at(self, solution: Solution, nodes: [Node], top: Size, tie: Tie) -> Bool {
+  tie.alternatives == names_where(
+    nodes,
+    node => @is_in_tie(solution, top, node)
+      and solution.is_alternative.get(@position(node.name)) == true,
+  )
+    and tie.faults == names_where(
+      nodes,
+      node => @is_in_tie(solution, top, node)
+        and solution.is_fault.get(@position(node.name)) == true,
+    )
+    and tie.maybe_affected == names_where(
+      nodes,
+      node => @is_in_tie(solution, top, node)
+        and node.is_customer
+        and solution.causes.get(@position(node.name)) is some(none),
+    )
+}
+
+// Whether `tie_at` has each tie that one of `nodes` is in, under its head's position.
+spec fn SupplyTree.holds_ties(
+  self,
+  solution: Solution,
+  nodes: [Node],
+  tie_at: Map<Size, Tie>,
+) -> Bool {
+  (every top, tie in tie_at {
+    @has_position(@marked(solution.is_alternative), top)
+      and (any node in nodes { @is_in_tie(solution, top, node) })
+      and @is_tie_at(solution, nodes, top, tie)
+  })
+    and every node in nodes {
+      solution.tie_heads.get(@position(node.name)) is not some(some(top)) or tie_at.has(top)
+    }
+}
+
+proof fn tie_agrees(tree: SupplyTree, solution: Solution, head: Text, top: Size, tie: Tie) {
+  spec faults = tree.marked(solution.is_fault)
+  spec alternatives = tree.marked(solution.is_alternative)
+
+  require tree.is_grouped(solution), tree.is_tie_at(solution, tree.nodes, top, tie)
+  require alternatives.has(head), tree.position(head) == top
+  require any node in tree.nodes { tree.is_in_tie(solution, top, node) }
+
+  claim tree.is_highest(alternatives, head)
+  claim tree.is_tie_under(faults, alternatives, head, tie)
+  claim every node in tree.nodes {
+    tree.is_in_tie(solution, top, node) == tree.supplies(head, node.name)
+  }
+
+  marked_names_agree(tree, solution.is_fault)
+  marked_names_agree(tree, solution.is_alternative)
+  prove tree.is_highest(alternatives, head)
+  prove every node in tree.nodes {
+    tree.is_in_tie(solution, top, node) == tree.supplies(head, node.name)
+  }
+
+  prove every node in tree.nodes {
+    (solution.causes.get(tree.position(node.name)) is some(none))
+      == not tree.is_out(faults, node.name)
+  }
+}
+
+proof fn tie_has_alternative(tree: SupplyTree, solution: Solution, top: Size, tie: Tie, row: Size) {
+  require tree.is_tie_at(solution, tree.nodes, top, tie), row < tree.nodes.size
+  require tree.is_in_tie(solution, top, tree.nodes[row])
+  require solution.is_alternative.get(tree.position(tree.nodes[row].name)) == true
+  claim tie.alternatives.has(tree.nodes[row].name)
+}
+
+proof fn ties_agree(tree: SupplyTree, solution: Solution, tie_at: Map<Size, Tie>) {
+  spec faults = tree.marked(solution.is_fault)
+  spec alternatives = tree.marked(solution.is_alternative)
+
+  require tree.is_grouped(solution), tree.holds_ties(solution, tree.nodes, tie_at)
+
+  claim tree.lists_ties(faults, alternatives, tie_at.values())
+
+  prove every top, tie in tie_at {
+    any head in alternatives {
+      tree.is_highest(alternatives, head) and tree.is_tie_under(faults, alternatives, head, tie)
+    }
+  } by {
+    if alternatives.first_where(name => tree.position(name) == top) is some(head) {
+      tie_agrees(tree, solution, head, top, tie)
+    }
+  }
+
+  marked_names_agree(tree, solution.is_alternative)
+  prove every name in alternatives {
+    any tie in tie_at.values() { tie.alternatives.has(name) }
+  } by {
+    node = tree.nodes[tree.row_named[name]]
+    if solution.tie_heads[tree.position(name)] is some(top) {
+      prove tree.is_in_tie(solution, top, node) and tie_at.has(top)
+      tie_has_alternative(tree, solution, top, tie_at[top], tree.row_named[name])
+      prove tie_at.values().has(tie_at[top])
+    }
+  }
+}
