@@ -247,6 +247,7 @@ pub fn SupplyTree.diagnose(self, reports: [Report]) -> Diagnosis fails ReportErr
   // The ties hold just the nodes that it would be as cheap to blame, branch by branch.
   claim if succeeds {
     @lists_ties(result.suspects(), @alternatives_to(reports, result.suspects()), result.ties)
+      and @are_in_order(result.ties)
   }
 
   evidence = @locate(reports)
@@ -355,14 +356,17 @@ fn SupplyTree.ties_in(self, solution: Solution) -> List<Tie> {
   proved require @is_grouped(solution)
   claim never panics
   claim @lists_ties(@marked(solution.is_fault), @marked(solution.is_alternative), result)
+  claim @are_in_order(result)
 
   var tie_at = Map<Size, Tie>()
   for row, node in @nodes {
     invariant @holds_ties(solution, @nodes[..row], tie_at)
+    invariant @begin_in_order(solution, tie_at.keys(), row)
 
     position = @position_of_row[row]
     head = solution.tie_heads[position] else continue
     prove tie_at.has(head) or @is_tie_at(solution, @nodes[..row], head, Tie {})
+    prove tie_at.has(head) or @first_row_under(solution, head) == row
     edit tie = tie_at.get_or_insert(head, Tie {})
     if solution.is_alternative[position] { tie.alternatives.push(node.name) }
     if solution.is_fault[position] { tie.faults.push(node.name) }
@@ -370,6 +374,7 @@ fn SupplyTree.ties_in(self, solution: Solution) -> List<Tie> {
   }
 
   proof ties_agree(self, solution, tie_at)
+  proof order_agrees(self, solution, tie_at)
   tie_at.values()
 }
 

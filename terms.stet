@@ -172,3 +172,14 @@ spec fn SupplyTree.lists_ties(self, faults: [Text], alternatives: [Text], ties: 
       any tie in ties { tie.alternatives.has(name) }
     }
 }
+
+// The place, in the caller's list, of the first node in a tie's branch.
+spec fn SupplyTree.first_row(self, tie: Tie) -> Int {
+  @nodes.find_where(node => @is_out(tie.alternatives, node.name)) else @nodes.size
+}
+
+spec fn SupplyTree.are_in_order(self, ties: [Tie]) -> Bool {
+  every later in 0..ties.size {
+    every earlier in 0..later { @first_row(ties[earlier]) < @first_row(ties[later]) }
+  }
+}

@@ -107,3 +107,71 @@ proof fn ties_agree(tree: SupplyTree, solution: Solution, tie_at: Map<Size, Tie>
     }
   }
 }
+
+// The order of the ties.
+
+spec fn SupplyTree.first_row_under(self, solution: Solution, top: Size) -> Int {
+  @nodes.find_where(node => @is_in_tie(solution, top, node)) else @nodes.size
+}
+
+// Whether the ties under `tops` begin before the row `end`, and in that order.
+spec fn SupplyTree.begin_in_order(self, solution: Solution, tops: [Size], end: Int) -> Bool {
+  every later, top in tops {
+    @first_row_under(solution, top) < end and every earlier in 0..later {
+      @first_row_under(solution, tops[earlier]) < @first_row_under(solution, top)
+    }
+  }
+}
+
+proof fn supplies_passes_on(tree: SupplyTree, upper: Str, middle: Str, lower: Str) {
+  decreases tree.position(lower)
+  claim if tree.supplies(upper, middle) and tree.supplies(middle, lower) {
+    tree.supplies(upper, lower)
+  }
+
+  if parent_of(tree.nodes, lower) is some(parent) {
+    supplies_passes_on(tree, upper, middle, parent)
+  }
+}
+
+proof fn tie_covers_branch(
+  tree: SupplyTree,
+  faults: [Text],
+  alternatives: [Text],
+  head: Text,
+  tie: Tie,
+) {
+  require tree.is_tie_under(faults, alternatives, head, tie),
+    alternatives.has(head),
+    has_node(tree.nodes, head)
+  claim every node in tree.nodes {
+    tree.is_out(tie.alternatives, node.name) == tree.supplies(head, node.name)
+  }
+
+  prove tie.alternatives.has(head)
+  prove every name in tie.alternatives { tree.supplies(head, name) }
+  prove every node in tree.nodes {
+    every name in tie.alternatives {
+      if tree.supplies(name, node.name) { tree.supplies(head, node.name) }
+    }
+  } by {
+    supplies_passes_on(tree, head, name, node.name)
+  }
+}
+
+proof fn order_agrees(tree: SupplyTree, solution: Solution, tie_at: Map<Size, Tie>) {
+  spec alternatives = tree.marked(solution.is_alternative)
+
+  require tree.is_grouped(solution), tree.holds_ties(solution, tree.nodes, tie_at)
+  require tree.begin_in_order(solution, tie_at.keys(), tree.nodes.size)
+
+  claim tree.are_in_order(tie_at.values())
+
+  marked_names_agree(tree, solution.is_alternative)
+  prove every top, tie in tie_at { tree.first_row(tie) == tree.first_row_under(solution, top) } by {
+    if alternatives.first_where(name => tree.position(name) == top) is some(head) {
+      tie_agrees(tree, solution, head, top, tie)
+      tie_covers_branch(tree, tree.marked(solution.is_fault), alternatives, head, tie)
+    }
+  }
+}
