@@ -7,7 +7,13 @@ import ./core/order
 import ./core/problem { Evidence, Link, Problem }
 import ./core/solver { Solution }
 
-part terms, proofs/building, proofs/numbering, proofs/gathering, proofs/alternatives, proofs/ties
+part terms
+part proofs/building
+part proofs/numbering
+part proofs/gathering
+part proofs/alternatives
+part proofs/ties
+part proofs/flat_lists
 
 // How reluctant you are to believe something: a whole number from 0 up, in any unit.
 pub type Cost = problem.Cost
@@ -250,6 +256,26 @@ pub fn SupplyTree.diagnose(self, reports: [Report]) -> Diagnosis fails ReportErr
       and @are_in_order(result.ties)
   }
 
+  // No equally cheap explanation holds a surprise.
+  claim if succeeds {
+    alternatives = @alternatives_to(reports, result.suspects())
+    every other: List<Text> {
+      if @is_cheapest(reports, other) {
+        @differs_only_in_ties(result.suspects(), alternatives, other)
+      }
+    }
+  }
+
+  // The flat lists leave out no customer who's cut off and no alternative, and add none.
+  claim if succeeds {
+    every node in @nodes {
+      result.affected().has(node.name)
+          == (node.is_customer and @is_out(result.suspects(), node.name))
+        and result.alternatives().has(node.name)
+          == @is_alternative(reports, result.suspects(), node.name)
+    }
+  }
+
   evidence = @locate(reports)
   problem = Problem { links: @links, reports: evidence }
   proof contradictions_agree(self, reports, problem)
@@ -270,12 +296,16 @@ pub fn SupplyTree.diagnose(self, reports: [Report]) -> Diagnosis fails ReportErr
   proof groups_agree(self, problem, solution.is_fault, solution.causes)
   proof groups_agree(self, problem, solution.is_alternative, solution.tie_heads)
   proof alternatives_agree(self, reports, problem, solution)
-  Diagnosis {
+  proof others_agree(self, reports, problem, solution)
+  found = Diagnosis {
     cost: solution.cost,
     faults: @faults_in(solution, reports, evidence),
     doubted: solution.doubted.map(index => cite(reports, index)),
     ties: @ties_in(solution),
   }
+
+  proof flat_lists_agree(self, reports, found)
+  found
 }
 
 fn SupplyTree.locate(self, reports: [Report]) -> List<Evidence> fails ReportError {

@@ -183,3 +183,20 @@ spec fn SupplyTree.are_in_order(self, ties: [Tie]) -> Bool {
     every earlier in 0..later { @first_row(ties[earlier]) < @first_row(ties[later]) }
   }
 }
+
+// Whether another explanation cuts off all that `faults` do, blames only faults and alternatives
+// (apart from nodes that it has cut off), and keeps each fault that has no alternative above it.
+spec fn SupplyTree.differs_only_in_ties(
+  self,
+  faults: [Text],
+  alternatives: [Text],
+  other: [Text],
+) -> Bool {
+  every node in @nodes {
+    (not @is_out(faults, node.name) or @is_out(other, node.name))
+      and (not @is_highest(other, node.name)
+        or faults.has(node.name)
+        or alternatives.has(node.name))
+      and (not faults.has(node.name) or @is_out(alternatives, node.name) or other.has(node.name))
+  }
+}

@@ -82,15 +82,7 @@ pub fn solve(problem: Problem, certain: Certainties) -> Solution {
   // has.
   claim result.tie_heads.size == problem.links.size
   claim every other: List<Bool> {
-    if problem.is_cheapest(other) {
-      every node in 0..problem.links.size {
-        (if problem.is_out(result.is_fault, node) { problem.is_out(other, node) })
-          and (if other[node] and not problem.is_cut_off(other, node) {
-            result.is_fault[node] or result.is_alternative[node]
-          })
-          and (if result.is_fault[node] and result.tie_heads[node] is none { other[node] })
-      }
-    }
+    if problem.is_cheapest(other) { result.differs_only_in_ties(problem, other) }
   }
 
   // Just the nodes at or beneath an alternative are in a tie, and it's the highest one's tie.
@@ -269,6 +261,15 @@ pub spec fn Solution.has_every_alternative(self, problem: Problem) -> Bool {
     is_alternative
       == (not problem.is_out(@is_fault, node)
         and problem.is_cheapest(problem.blaming(@is_fault, node)))
+  }
+}
+
+pub spec fn Solution.differs_only_in_ties(self, problem: Problem, other: [Bool]) -> Bool {
+  every node in 0..problem.links.size {
+    is_fault = @is_fault.get(node) == true
+    (not problem.is_out(@is_fault, node) or problem.is_out(other, node))
+      and (not problem.is_top_mark(other, node) or is_fault or @is_alternative.get(node) == true)
+      and (not is_fault or problem.is_out(@is_alternative, node) or other.get(node) == true)
   }
 }
 

@@ -81,3 +81,48 @@ proof fn alternatives_agree(
     alternative_agrees(tree, reports, problem, solution, node.name)
   }
 }
+
+proof fn other_agrees(tree: SupplyTree, problem: Problem, solution: Solution, other: [Text]) {
+  spec faults = tree.marked(solution.is_fault)
+  spec alternatives = tree.marked(solution.is_alternative)
+
+  require problem.links == tree.links, tree.is_grouped(solution)
+  require solution.differs_only_in_ties(problem, tree.marks_for(other))
+
+  claim tree.differs_only_in_ties(faults, alternatives, other)
+
+  failed = tree.marks_for(other)
+  marked_names_agree(tree, solution.is_fault)
+  marked_names_agree(tree, solution.is_alternative)
+  prove every node in tree.nodes {
+    tree.is_out(faults, node.name) == problem.is_out(solution.is_fault, tree.position(node.name))
+      and tree.is_out(alternatives, node.name)
+        == problem.is_out(solution.is_alternative, tree.position(node.name))
+      and tree.is_out(other, node.name) == problem.is_out(failed, tree.position(node.name))
+      and tree.is_highest(other, node.name) == problem.is_top_mark(failed, tree.position(node.name))
+  } by {
+    is_out_agrees(tree, problem, faults, solution.is_fault, node.name)
+    is_out_agrees(tree, problem, alternatives, solution.is_alternative, node.name)
+    is_out_agrees(tree, problem, other, failed, node.name)
+    highest_agrees(tree, problem, other, failed, node.name)
+  }
+}
+
+proof fn others_agree(tree: SupplyTree, reports: [Report], problem: Problem, solution: Solution) {
+  spec faults = tree.marked(solution.is_fault)
+  spec alternatives = tree.marked(solution.is_alternative)
+
+  require tree.poses(reports, problem),
+    tree.is_grouped(solution),
+    problem.is_cheapest(solution.is_fault)
+  require every other: List<Bool> {
+    not problem.is_cheapest(other) or solution.differs_only_in_ties(problem, other)
+  }
+
+  claim every other: List<Text> {
+    if tree.is_cheapest(reports, other) { tree.differs_only_in_ties(faults, alternatives, other) }
+  } by {
+    cheapest_by_positions(tree, reports, problem, solution.is_fault, other, tree.marks_for(other))
+    other_agrees(tree, problem, solution, other)
+  }
+}
