@@ -218,6 +218,11 @@ pub fn SupplyTree.diagnose(self, reports: [Report]) -> Diagnosis fails ReportErr
     }
   }
 
+  // Nobody is denied an answer that exists. Every explanation would overrule a certain report.
+  claim if fails ReportError(error) {
+    error is :unknown_node(_) or every faults: List<Text> { not @allows(reports, faults) }
+  }
+
   // No certain report is overruled, and no explanation that honors them costs less.
   claim if succeeds {
     @is_cheapest(reports, result.suspects()) and result.cost == @cost(reports, result.suspects())
@@ -282,6 +287,7 @@ pub fn SupplyTree.diagnose(self, reports: [Report]) -> Diagnosis fails ReportErr
   certain = Certainties.of(problem)
   conflicts = certainty.conflicts(problem, certain)
   if not conflicts.is_empty() {
+    proof contradiction_allows_nothing(self, reports, conflicts[0].outage, conflicts[0].working)
     fail :contradictory(conflicts.map(pair => Contradiction {
       outage: cite(reports, pair.outage),
       working: cite(reports, pair.working),

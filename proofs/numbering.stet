@@ -42,6 +42,35 @@ proof fn contradictions_agree(tree: SupplyTree, reports: [Report], problem: Prob
   }
 }
 
+proof fn supplies_passes_on(tree: SupplyTree, upper: Str, middle: Str, lower: Str) {
+  decreases tree.position(lower)
+  claim if tree.supplies(upper, middle) and tree.supplies(middle, lower) {
+    tree.supplies(upper, lower)
+  }
+
+  if parent_of(tree.nodes, lower) is some(parent) {
+    supplies_passes_on(tree, upper, middle, parent)
+  }
+}
+
+proof fn contradiction_allows_nothing(
+  tree: SupplyTree,
+  reports: [Report],
+  outage: Size,
+  working: Size,
+) {
+  require outage < reports.size,
+    working < reports.size,
+    tree.contradict(reports[outage], reports[working])
+  claim every faults: List<Text> { not tree.allows(reports, faults) } by {
+    prove every fault in faults {
+      if tree.supplies(fault, reports[outage].node) { tree.supplies(fault, reports[working].node) }
+    } by {
+      supplies_passes_on(tree, fault, reports[outage].node, reports[working].node)
+    }
+  }
+}
+
 // Whether an explanation by names, and one by positions, blame the same nodes.
 spec fn SupplyTree.marks(self, faults: [Text], failed: [Bool]) -> Bool {
   failed.size == @nodes.size

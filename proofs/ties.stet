@@ -123,17 +123,6 @@ spec fn SupplyTree.begin_in_order(self, solution: Solution, tops: [Size], end: I
   }
 }
 
-proof fn supplies_passes_on(tree: SupplyTree, upper: Str, middle: Str, lower: Str) {
-  decreases tree.position(lower)
-  claim if tree.supplies(upper, middle) and tree.supplies(middle, lower) {
-    tree.supplies(upper, lower)
-  }
-
-  if parent_of(tree.nodes, lower) is some(parent) {
-    supplies_passes_on(tree, upper, middle, parent)
-  }
-}
-
 proof fn tie_covers_branch(
   tree: SupplyTree,
   faults: [Text],
