@@ -322,8 +322,6 @@ fn SupplyTree.locate(self, reports: [Report]) -> List<Evidence> fails ReportErro
 
   var evidence = List<Evidence>()
   for index, report in reports {
-    invariant @locates(reports[..index], evidence)
-
     row = @row_named.get(report.node) else fail :unknown_node(cite(reports, index))
     node = @position_of_row[row]
     evidence.push(Evidence { node, is_working: report.is_working, doubt_cost: report.doubt_cost })

@@ -43,9 +43,6 @@ pub fn parents_first(parents: [Size?]) -> List<Size> fails Loop {
         (state == :on_path) == path.has(each) and (state == :placed) == order.has(each)
       }
 
-      invariant order.size == progress.count(state => state == :placed)
-      invariant path.size == progress.count(state => state == :on_path)
-
       if progress[row] == :on_path {
         first = path.find(row) else panic("a row that's marked is on the path")
         fail Loop { rows: path[first..] }
@@ -63,8 +60,6 @@ pub fn parents_first(parents: [Size?]) -> List<Size> fails Loop {
       }
 
       invariant every each in 0..start { progress[each] == :placed }
-      invariant every done in at..path.size { progress[path[done]] == :placed }
-      invariant next is not some(top) or progress[top] == :placed
       invariant order.size == progress.count(state => state == :placed)
 
       progress[row] = :placed

@@ -108,6 +108,8 @@ pub fn solve(problem: Problem, certain: Certainties) -> Solution {
   // Every node that its supply reaches has taken its cheapest choice.
   prove follows_choices(problem, is_fault)
   proof following_is_cheapest(problem, is_fault)
+
+  // A fault cuts off every node beneath it, and a node that's cut off isn't a fault.
   prove every upper in 0..causes.size {
     every lower in 0..causes.size {
       if is_fault[upper] and is_fault[lower] and problem.supplies(upper, lower) { upper == lower }
@@ -199,7 +201,6 @@ fn own_doubts(problem: Problem) -> List<Branch> {
 
   var branches = List.filled(problem.links.size, Branch {})
   for at, report in problem.reports {
-    invariant every node, held in branches { held.holds(own_costs(problem.reports[..at], node)) }
     invariant fit_within(branches, at, 0)
 
     prove branches[report.node].larger_cost() <= branches.sum(each => each.larger_cost())

@@ -9,7 +9,6 @@ proof fn blaming_agrees(tree: SupplyTree, problem: Problem, is_fault: [Bool], na
     problem.blaming(is_fault, tree.position(name)),
   )
 
-  marked_names_agree(tree, is_fault)
   prove every row, node in tree.nodes {
     problem.blaming(is_fault, tree.position(name))[tree.position_of_row[row]]
       == tree.blaming(tree.marked(is_fault), name).has(node.name)
@@ -30,7 +29,6 @@ proof fn cheapest_by_positions(
   require tree.poses(reports, problem), problem.is_cheapest(best), tree.marks(faults, failed)
   claim tree.is_cheapest(reports, faults) == problem.is_cheapest(failed)
 
-  marked_names_agree(tree, best)
   costs_agree(tree, reports, problem, tree.marked(best), best)
   costs_agree(tree, reports, problem, faults, failed)
   if problem.is_cheapest(failed) { cheapest_by_names(tree, reports, problem, faults, failed) }
@@ -50,7 +48,6 @@ proof fn alternative_agrees(
 
   faults = tree.marked(solution.is_fault)
   blamed = problem.blaming(solution.is_fault, tree.position(name))
-  marked_names_agree(tree, solution.is_fault)
   is_out_agrees(tree, problem, faults, solution.is_fault, name)
   blaming_agrees(tree, problem, solution.is_fault, name)
   cheapest_by_positions(
@@ -101,6 +98,7 @@ proof fn other_agrees(tree: SupplyTree, problem: Problem, solution: Solution, ot
       and tree.is_out(other, node.name) == problem.is_out(failed, tree.position(node.name))
       and tree.is_highest(other, node.name) == problem.is_top_mark(failed, tree.position(node.name))
   } by {
+    // Each of the four facts has its lemma.
     is_out_agrees(tree, problem, faults, solution.is_fault, node.name)
     is_out_agrees(tree, problem, alternatives, solution.is_alternative, node.name)
     is_out_agrees(tree, problem, other, failed, node.name)

@@ -45,12 +45,7 @@ proof fn marked_has_name(tree: SupplyTree, is_marked: [Bool], position: Size) {
   require is_marked.size == tree.nodes.size, is_marked.get(position) == true
   claim tree.has_position(tree.marked(is_marked), position)
 
-  marked_names_agree(tree, is_marked)
   prove tree.position_of_row.has(position)
-  if tree.position_of_row.find(position) is some(row) {
-    prove tree.position(tree.nodes[row].name) == position
-    prove tree.marked(is_marked).has(tree.nodes[row].name)
-  }
 }
 
 proof fn highest_agrees(
@@ -75,7 +70,6 @@ proof fn groups_agree(tree: SupplyTree, problem: Problem, is_marked: [Bool], top
   claim tree.groups(tree.marked(is_marked), tops)
 
   names = tree.marked(is_marked)
-  marked_names_agree(tree, is_marked)
   prove every row, node in tree.nodes {
     every top_row, top in tree.nodes {
       (tops[tree.position_of_row[row]] == tree.position_of_row[top_row])
@@ -104,7 +98,6 @@ proof fn faults_are_not_nested(tree: SupplyTree, problem: Problem, is_fault: [Bo
   claim every fault in tree.marked(is_fault) { tree.is_highest(tree.marked(is_fault), fault) }
 
   faults = tree.marked(is_fault)
-  marked_names_agree(tree, is_fault)
   prove every upper in faults {
     every lower in faults { upper == lower or not tree.supplies(upper, lower) }
   } by {

@@ -110,23 +110,10 @@ proof fn is_out_agrees(
   }
 }
 
-proof fn counted_once(numbers: [Int], number: Int) {
-  require numbers.all_distinct(each => each)
-  decreases numbers.size
-  claim numbers.count_of(number) == Int(numbers.has(number))
-
-  if numbers.size > 0 { counted_once(numbers[..numbers.size - 1], number) }
-}
-
 proof fn same_members_are_permutation(a: [Int], b: [Int]) {
   require a.all_distinct(each => each), b.all_distinct(each => each)
   require every number in a { b.has(number) }, every number in b { a.has(number) }
   claim is_permutation(a, b)
-
-  prove every number in a + b { a.count_of(number) == b.count_of(number) } by {
-    counted_once(a, number)
-    counted_once(b, number)
-  }
 }
 
 proof fn failure_costs_agree(tree: SupplyTree, problem: Problem, faults: [Text], failed: [Bool]) {
@@ -142,8 +129,6 @@ proof fn failure_costs_agree(tree: SupplyTree, problem: Problem, faults: [Text],
     range_list(0, problem.links.size),
     node => problem.failure_cost(failed, node),
   )
-  prove tree.nodes.map(node => if faults.has(node.name) { node.failure_cost } else { 0 })
-    == positions.map(node => problem.failure_cost(failed, node))
 }
 
 proof fn costs_agree(

@@ -99,11 +99,8 @@ proof fn ties_agree(tree: SupplyTree, solution: Solution, tie_at: Map<Size, Tie>
   prove every name in alternatives {
     any tie in tie_at.values() { tie.alternatives.has(name) }
   } by {
-    node = tree.nodes[tree.row_named[name]]
     if solution.tie_heads[tree.position(name)] is some(top) {
-      prove tree.is_in_tie(solution, top, node) and tie_at.has(top)
       tie_has_alternative(tree, solution, top, tie_at[top], tree.row_named[name])
-      prove tie_at.values().has(tie_at[top])
     }
   }
 }
@@ -138,7 +135,6 @@ proof fn tie_covers_branch(
   }
 
   prove tie.alternatives.has(head)
-  prove every name in tie.alternatives { tree.supplies(head, name) }
   prove every node in tree.nodes {
     every name in tie.alternatives {
       if tree.supplies(name, node.name) { tree.supplies(head, node.name) }

@@ -213,6 +213,7 @@ proof fn excess_is_not_negative(problem: Problem, failed: [Bool], node: Int) {
   prove every at in 0..problem.reports.size {
     if problem.forces_working(at, node) { not problem.is_out(failed, node) }
   } by {
+    // If this node were out, the reported one would be too.
     outage_spreads_down(problem, failed, node, problem.reports[at].node)
   }
 }
