@@ -190,16 +190,29 @@ pub data Tie {
 }
 
 // The nodes that are suspected of having failed.
-pub fn Diagnosis.suspects(self) -> List<Text> { @faults.map(fault => fault.node) }
+pub fn Diagnosis.suspects(self) -> List<Text> {
+  claim never panics
+
+  @faults.map(fault => fault.node)
+}
 
 // The customers who are probably affected, fault by fault.
-pub fn Diagnosis.affected(self) -> List<Text> { @faults.flat_map(fault => fault.customers) }
+pub fn Diagnosis.affected(self) -> List<Text> {
+  claim never panics
+
+  @faults.flat_map(fault => fault.customers)
+}
 
 // The other nodes that would explain the reports equally well, tie by tie.
-pub fn Diagnosis.alternatives(self) -> List<Text> { @ties.flat_map(tie => tie.alternatives) }
+pub fn Diagnosis.alternatives(self) -> List<Text> {
+  claim never panics
+
+  @ties.flat_map(tie => tie.alternatives)
+}
 
 // Returns the cheapest explanation that overrules no certain report. Of several that cost the same,
 // it's the one that cuts off the least.
+// The terms that the claims use are in terms.stet.
 pub fn SupplyTree.diagnose(self, reports: [Report]) -> Diagnosis fails ReportError {
   claim terminates
   claim never panics
@@ -261,7 +274,8 @@ pub fn SupplyTree.diagnose(self, reports: [Report]) -> Diagnosis fails ReportErr
       and @are_in_order(result.ties)
   }
 
-  // No equally cheap explanation holds a surprise.
+  // Any other cheapest explanation cuts off at least as much, and its highest faults are all
+  // listed.
   claim if succeeds {
     alternatives = @alternatives_to(reports, result.suspects())
     every other: List<Text> {
@@ -271,7 +285,7 @@ pub fn SupplyTree.diagnose(self, reports: [Report]) -> Diagnosis fails ReportErr
     }
   }
 
-  // The flat lists leave out no customer who's cut off and no alternative, and add none.
+  // Of the tree's nodes, the flat lists have just the cut-off customers and the alternatives.
   claim if succeeds {
     every node in @nodes {
       result.affected().has(node.name)

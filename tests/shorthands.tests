@@ -1,0 +1,19 @@
+// The proofs start from Node and Report records, so these check the functions that make them.
+import faultfinder {
+  Cost, Node, Report, certain_outage, certainly_working, customer, equipment, outage, source,
+  working,
+}
+
+test "a node holds just what it was given" (name: Text, parent: Text, failure_cost: Cost) {
+  node = Node { name, parent, failure_cost, is_customer: false }
+  expect equipment(name, parent, failure_cost) == node
+  expect customer(name, parent, failure_cost) == Node { ..node, is_customer: true }
+  expect source(name, failure_cost) == Node { ..node, parent: none }
+}
+
+test "a report holds just what it was given" (node: Text, doubt_cost: Cost) {
+  expect working(node, doubt_cost) == Report { node, is_working: true, doubt_cost }
+  expect outage(node, doubt_cost) == Report { node, is_working: false, doubt_cost }
+  expect certainly_working(node) == Report { node, is_working: true, doubt_cost: none }
+  expect certain_outage(node) == Report { node, is_working: false, doubt_cost: none }
+}
