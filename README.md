@@ -71,26 +71,51 @@ Time and memory grow in line with the number of nodes and reports, however deep 
 Building and diagnosing a tree of a million nodes takes about a second.
 
 ## What's proved
-These hold for every tree and every list of reports, in the core, where nodes are numbered
-(core/solver.stet and core/certainty.stet, in the terms of core/problem.stet).
+These hold for every list of nodes and every list of reports. They're claims on the two calls that
+you make, in faultfinder.stet, and are about your own names, costs and reports. terms.stet defines
+their terms.
+
+**`SupplyTree(nodes)`**
+- It's refused just if a name is repeated, a parent is unknown or the supply runs in a loop, and the
+  reason that it gives is true. Otherwise the tree has your nodes, with their parents and costs.
+
+**`tree.diagnose(reports)`**
+- It's refused just if a report's node is unknown, or certain reports contradict each other so that
+  no explanation honors them all. A report that's named as unknown really is. Each pair that's named
+  as contradictory can't both be true, and every contradicted report is in a pair.
 - No certain report is overruled. No other explanation that honors them costs less, and the cost
   that's given is the explanation's real cost.
-- Each pair that's named as contradictory can't both be true, and every certain report that's
-  contradicted is in a pair.
 - No suspected fault lies beneath another.
-- Every outage report is either at or beneath a suspected fault, or else doubted, and never both. A
-  working report is doubted exactly when its node is cut off.
-- Blaming an alternative, in place of the faults beneath it, costs the same. No cheapest explanation
-  blames any other node, unless it's beneath one of that explanation's own faults.
-- Whatever the answer cuts off is cut off in every cheapest explanation, and a fault that's in no
-  tie is a fault in all of them.
+- Each fault lists just the customers and the outage reports at it or beneath it. The doubted
+  reports are just those that the faults overrule. So every outage report is either explained or
+  doubted, and never both.
+- The alternatives are just the working nodes that it would cost the same to blame, in place of the
+  faults beneath them. No cheapest explanation blames a node that's neither a suspect nor an
+  alternative, unless it's beneath one of that explanation's own faults.
+- Whatever the answer cuts off is cut off in every cheapest explanation, and a fault with no
+  alternative above it is a fault in all of them.
+- Every alternative is in a tie. Each tie is the branch of one highest alternative, and lists just
+  that branch's alternatives, its faults and its customers who aren't cut off.
+- The faults, the doubted reports, the ties and the lists inside them have no repeats, and come in
+  the order that's described above.
+- A node of the tree is in `affected()` just if it's a customer who's cut off, and in
+  `alternatives()` just if it's an alternative.
 
-Building a tree and diagnosing it are also proved to end, even if the nodes form a loop.
+Both calls always end, and never panic, so no sum overflows however large the costs are.
+
+The proofs start from `Node` and `Report` records, whose costs can't be negative, and stop at the
+`Diagnosis` or the error. They assume that memory doesn't run out, and that Stet's standard library
+keeps its claims.
 
 ## What's only tested
-- Turning names into numbers and back: sorting the tree, refusing a bad one, and gathering the
-  names, customers and reports into faults and ties. Whole diagnoses are compared with a model that
-  tries every set of faults, on thousands of small trees.
-- That a call doesn't panic. Indexes and sums that aren't proved safe are checked at run
-  time, as is the order of the sorted tree. Totals are i128s, so they have room for the largest costs.
+- That `source`, `customer`, `outage` and the like make the records that they should.
+- The wording of errors, which error is given when there are several, and that no contradictory pair
+  is listed twice.
+- That `affected()` and `alternatives()` keep their order, and add no repeats or other names.
 - Speed, on deep and wide trees of a million nodes.
+
+As a check on the claims themselves, whole diagnoses are compared with a model that tries every set
+of faults, on thousands of small trees with costs of every size.
+
+## What's checked at run time
+A cost that's negative panics where you make the node or the report, before either call.
