@@ -18,6 +18,9 @@ part proofs/flat_lists
 // How reluctant you are to believe something: a whole number from 0 up, in any unit.
 pub type Cost = problem.Cost
 
+// What it costs to doubt a report: `:amount(cost)`, or `:certain` if it must never be overruled.
+pub type DoubtCost = problem.DoubtCost
+
 pub data Node {
   name: Text,
   parent: Text?,  // The node that supplies this one. A source has none.
@@ -119,7 +122,7 @@ fn parent_row(node: Node, row_named: Map<Text, Size>) -> Size? fails TreeError {
 pub data Report {
   node: Text,
   is_working: Bool,
-  doubt_cost: Cost?,  // A report that has none is certain.
+  doubt_cost: DoubtCost,
 }
 
 pub fn working(node: Str, doubt_cost: Cost) -> Report {

@@ -3,11 +3,15 @@
 // A cost can't be negative, or blaming a node that explains nothing would make an answer cheaper.
 pub type Cost = Int where it >= 0
 
+// What it costs to doubt a report. This isn't an optional, or a cost that's missing by mistake, such
+// as the none from `Cost.of(-1)`, would make a report certain.
+pub type DoubtCost = amount(Cost) | certain
+
 // A node, and the position of the node that supplies it. A source has no parent.
 pub data Link { parent: Size?, failure_cost: Cost }
 
-// A report. One that has no cost for doubting it is certain.
-pub data Evidence { node: Size, is_working: Bool, doubt_cost: Cost? }
+// A report, with a position in place of its node's name.
+pub data Evidence { node: Size, is_working: Bool, doubt_cost: DoubtCost }
 
 pub fn Evidence.is_certainly_working(self) -> Bool { @is_working and @doubt_cost is none }
 pub fn Evidence.is_certainly_out(self) -> Bool { not @is_working and @doubt_cost is none }
