@@ -10,7 +10,7 @@
 
 ## Rules that always hold
 1. No explanation costs less than the one I'm given, and the cost I'm told is its real cost.
-2. A report that I marked certain is never overruled.
+2. A report that I marked certain is never overruled, and no other report is taken as certain.
 3. If my certain reports contradict each other, I'm told which ones. Otherwise I get an answer.
 4. No suspected fault lies beneath another.
 5. Every outage report is either explained by a suspected fault or listed as doubted.

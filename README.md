@@ -41,9 +41,10 @@ with a `TreeError` for a repeated name, an unknown parent or a loop. Build it on
 often as you like.
 
 **A report** is `outage(node, cost)`, `working(node, cost)`, `certain_outage(node)` or
-`certainly_working(node)`, about any node. An outage says that the node has no supply, because it or
-a node above it has failed. `tree.diagnose(reports)` fails with a `ReportError` if a node is unknown,
-or if certain reports contradict each other. Reports are named by their index in your list, from 0.
+`certainly_working(node)`, about any node. In a `Report` record made from your own table, `doubt_cost`
+is `:amount(cost)` or `:certain`. An outage says that the node has no supply, because it or a node
+above it has failed. `tree.diagnose(reports)` fails with a `ReportError` if a node is unknown, or if
+certain reports contradict each other. Reports are named by their index in your list, from 0.
 
 **The diagnosis** has:
 

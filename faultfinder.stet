@@ -119,25 +119,23 @@ fn parent_row(node: Node, row_named: Map<Text, Size>) -> Size? fails TreeError {
 }
 
 // What someone says about a node. It can be any node, and a node can have any number of reports.
-pub data Report {
-  node: Text,
-  is_working: Bool,
-  doubt_cost: DoubtCost,
-}
+pub data Report { node: Text, is_working: Bool, doubt_cost: DoubtCost }
 
 pub fn working(node: Str, doubt_cost: Cost) -> Report {
-  Report { node, is_working: true, doubt_cost }
+  Report { node, is_working: true, doubt_cost: :amount(doubt_cost) }
 }
 
 pub fn outage(node: Str, doubt_cost: Cost) -> Report {
-  Report { node, is_working: false, doubt_cost }
+  Report { node, is_working: false, doubt_cost: :amount(doubt_cost) }
 }
 
 pub fn certainly_working(node: Str) -> Report {
-  Report { node, is_working: true, doubt_cost: none }
+  Report { node, is_working: true, doubt_cost: :certain }
 }
 
-pub fn certain_outage(node: Str) -> Report { Report { node, is_working: false, doubt_cost: none } }
+pub fn certain_outage(node: Str) -> Report {
+  Report { node, is_working: false, doubt_cost: :certain }
+}
 
 // A report, by its index in the list that was given and the node that it's about.
 pub data Citation { index: Size, node: Text }

@@ -41,9 +41,9 @@ spec fn Citation.is_from(self, reports: [Report]) -> Bool {
 }
 
 spec fn SupplyTree.contradict(self, outage: Report, working: Report) -> Bool {
-  outage.doubt_cost is none
+  outage.doubt_cost is :certain
     and not outage.is_working
-    and working.doubt_cost is none
+    and working.doubt_cost is :certain
     and working.is_working
     and @supplies(outage.node, working.node)
 }
@@ -77,13 +77,15 @@ spec fn SupplyTree.overrules(self, faults: [Text], report: Report) -> Bool {
 // Whether an explanation overrules no certain report.
 spec fn SupplyTree.allows(self, reports: [Report], faults: [Text]) -> Bool {
   every report in reports {
-    report.doubt_cost is not none or not @overrules(faults, report)
+    report.doubt_cost is not :certain or not @overrules(faults, report)
   }
 }
 
 spec fn SupplyTree.cost(self, reports: [Report], faults: [Text]) -> Int {
   @nodes.sum(node => if faults.has(node.name) { node.failure_cost } else { 0 })
-    + reports.sum(report => if @overrules(faults, report) { report.doubt_cost else 0 } else { 0 })
+    + reports.sum(report => {
+      if @overrules(faults, report) and report.doubt_cost is :amount(cost) { cost } else { 0 }
+    })
 }
 
 spec fn SupplyTree.is_cheapest(self, reports: [Report], faults: [Text]) -> Bool {

@@ -121,19 +121,19 @@ fn certain_reports(problem: Problem, is_working: Bool) -> List<Size?> {
   claim every node, found in result {
     if found is some(at) {
       at < problem.reports.size
-        and problem.reports[at] == Evidence { node, is_working, doubt_cost: none }
+        and problem.reports[at] == Evidence { node, is_working, doubt_cost: :certain }
     }
   }
 
   claim every report in problem.reports {
-    if report.doubt_cost is none and report.is_working == is_working {
+    if report.doubt_cost is :certain and report.is_working == is_working {
       result[report.node] is not none
     }
   }
 
   var found = List<Size?>.filled(problem.links.size, none)
   for at, report in problem.reports {
-    if report.doubt_cost is none and report.is_working == is_working { found[report.node] = at }
+    if report.doubt_cost is :certain and report.is_working == is_working { found[report.node] = at }
   }
 
   found

@@ -8,8 +8,8 @@ fn conflicts_among(reports: [Evidence]) -> List<Conflict> {
   conflicts(problem, Certainties.of(problem))
 }
 
-fn out(node: Size) -> Evidence { Evidence { node, is_working: false, doubt_cost: none } }
-fn works(node: Size) -> Evidence { Evidence { node, is_working: true, doubt_cost: none } }
+fn out(node: Size) -> Evidence { Evidence { node, is_working: false, doubt_cost: :certain } }
+fn works(node: Size) -> Evidence { Evidence { node, is_working: true, doubt_cost: :certain } }
 
 test "a node can't be out while it, or one beneath it, works" {
   expect conflicts_among([out(0), works(each(0, 1, 2, 3))]) == [Conflict { outage: 0, working: 1 }]
@@ -20,8 +20,8 @@ test "a node can be out while one above it or beside it works" {
 }
 
 test "a report that can be doubted contradicts nothing" {
-  expect conflicts_among([Evidence { ..out(0), doubt_cost: 5 }, works(2)]) == []
-  expect conflicts_among([out(0), Evidence { ..works(2), doubt_cost: 5 }]) == []
+  expect conflicts_among([Evidence { ..out(0), doubt_cost: :amount(5) }, works(2)]) == []
+  expect conflicts_among([out(0), Evidence { ..works(2), doubt_cost: :amount(5) }]) == []
 }
 
 test "every contradicted report is named, and no other" {

@@ -3,8 +3,8 @@
 // A cost can't be negative, or blaming a node that explains nothing would make an answer cheaper.
 pub type Cost = Int where it >= 0
 
-// What it costs to doubt a report. This isn't an optional, or a cost that's missing by mistake, such
-// as the none from `Cost.of(-1)`, would make a report certain.
+// What it costs to doubt a report. This isn't an optional, or a cost that's missing by mistake,
+// such as the none from `Cost.of(-1)`, would make a report certain.
 pub type DoubtCost = amount(Cost) | certain
 
 // A node, and the position of the node that supplies it. A source has no parent.
@@ -13,8 +13,8 @@ pub data Link { parent: Size?, failure_cost: Cost }
 // A report, with a position in place of its node's name.
 pub data Evidence { node: Size, is_working: Bool, doubt_cost: DoubtCost }
 
-pub fn Evidence.is_certainly_working(self) -> Bool { @is_working and @doubt_cost is none }
-pub fn Evidence.is_certainly_out(self) -> Bool { not @is_working and @doubt_cost is none }
+pub fn Evidence.is_certainly_working(self) -> Bool { @is_working and @doubt_cost is :certain }
+pub fn Evidence.is_certainly_out(self) -> Bool { not @is_working and @doubt_cost is :certain }
 
 // Every node comes after its parent, so a loop over the links passes down the tree.
 pub data Problem { links: [Link], reports: [Evidence] }
@@ -43,7 +43,7 @@ pub spec fn Problem.supplies(self, upper: Int, lower: Int) -> Bool {
 // Whether a report is certain that `node`, or a node above it, is out.
 pub spec fn Problem.forces_out(self, report: Int, node: Int) -> Bool {
   0 <= report < @reports.size
-    and @reports[report].doubt_cost is none
+    and @reports[report].doubt_cost is :certain
     and not @reports[report].is_working
     and @supplies(@reports[report].node, node)
 }
@@ -51,7 +51,7 @@ pub spec fn Problem.forces_out(self, report: Int, node: Int) -> Bool {
 // Whether a report is certain that `node`, or a node beneath it, is working.
 pub spec fn Problem.forces_working(self, report: Int, node: Int) -> Bool {
   0 <= report < @reports.size
-    and @reports[report].doubt_cost is none
+    and @reports[report].doubt_cost is :certain
     and @reports[report].is_working
     and @supplies(node, @reports[report].node)
 }
@@ -101,7 +101,7 @@ pub spec fn Problem.overrules(self, failed: [Bool], report: Evidence) -> Bool {
 // Whether an explanation overrules no certain report.
 pub spec fn Problem.allows(self, failed: [Bool]) -> Bool {
   failed.size == @links.size and every report in @reports {
-    report.doubt_cost is not none or not @overrules(failed, report)
+    report.doubt_cost is not :certain or not @overrules(failed, report)
   }
 }
 
@@ -112,7 +112,7 @@ pub spec fn Problem.failure_cost(self, failed: [Bool], node: Int) -> Int {
 }
 
 pub spec fn Problem.doubt_cost(self, failed: [Bool], report: Evidence) -> Int {
-  if @overrules(failed, report) { report.doubt_cost else 0 } else { 0 }
+  if @overrules(failed, report) and report.doubt_cost is :amount(cost) { cost } else { 0 }
 }
 
 pub spec fn Problem.cost(self, failed: [Bool]) -> Int {

@@ -204,7 +204,7 @@ fn own_doubts(problem: Problem) -> List<Branch> {
     invariant fit_within(branches, at, 0)
 
     prove branches[report.node].larger_cost() <= branches.sum(each => each.larger_cost())
-    cost = report.doubt_cost else continue  // `choose` honors the certain ones.
+    :amount(cost) = report.doubt_cost else continue  // `choose` honors the certain ones.
     edit branch = branches[report.node]
     if report.is_working { branch.if_out += cost } else { branch.if_working += cost }
   }

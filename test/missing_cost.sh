@@ -31,4 +31,5 @@ for cost in 'faultfinder.Cost.of(number)' 'cell.to_int()' 'costs.get(cell)'; do
   expect_refused "faultfinder.outage(\"well\", $cost)"
   expect_refused "faultfinder.working(\"well\", $cost)"
   expect_refused "faultfinder.Report { node: \"well\", is_working: false, doubt_cost: $cost }"
+  expect_refused "faultfinder.Report { node: \"well\", is_working: false, doubt_cost: :amount($cost) }"
 done

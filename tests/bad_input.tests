@@ -68,8 +68,13 @@ test "a generated list of nodes is accepted, or refused for a true reason" (node
 }
 
 test "the first report about an unknown node is named, even after a contradiction" {
-  stray = Report { node: each("", "Ann", "ann "), is_working: each(true, false), doubt_cost: 0 }
-  out = Report { node: "ann", is_working: false, doubt_cost: none }
+  stray = Report {
+    node: each("", "Ann", "ann "),
+    is_working: each(true, false),
+    doubt_cost: :amount(0),
+  }
+
+  out = Report { node: "ann", is_working: false, doubt_cost: :certain }
   reports = [out, Report { ..out, is_working: true }, stray, Report { ..stray, node: "zed" }]
   expect town().diagnose(reports) fails ReportError.unknown_node(Citation {
     index: 2,

@@ -34,7 +34,7 @@ fn random_world(seed: u64, costs: [Cost]) -> World {
     reports.push(Report {
       node: "n{rng.below(size)}",
       is_working: rng.below(3) == 0,
-      doubt_cost: if rng.below(4) == 0 { none } else { costs[rng.below(costs.size)] },
+      doubt_cost: if rng.below(4) == 0 { :certain } else { :amount(costs[rng.below(costs.size)]) },
     })
   }
 
@@ -74,7 +74,11 @@ fn World.doubted(self, faults: [Text]) -> List<Citation> {
 fn World.cost(self, faults: [Text]) -> i128? {
   var total: i128 = 0
   for fault in faults { total += @node(fault).failure_cost }
-  for doubted in @doubted(faults) { total += try @reports[doubted.index].doubt_cost }
+  for doubted in @doubted(faults) {
+    :amount(cost) = @reports[doubted.index].doubt_cost else return none
+    total += cost
+  }
+
   total
 }
 
@@ -87,9 +91,9 @@ fn World.cheapest(self) -> List<List<Text>> {
 }
 
 fn World.contradicts(self, outage: Report, working: Report) -> Bool {
-  outage.doubt_cost is none
+  outage.doubt_cost is :certain
     and not outage.is_working
-    and working.doubt_cost is none
+    and working.doubt_cost is :certain
     and working.is_working
     and @supplies(outage.node, working.node)
 }

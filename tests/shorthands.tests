@@ -12,8 +12,10 @@ test "a node holds just what it was given" (name: Text, parent: Text, failure_co
 }
 
 test "a report holds just what it was given" (node: Text, doubt_cost: Cost) {
-  expect working(node, doubt_cost) == Report { node, is_working: true, doubt_cost }
-  expect outage(node, doubt_cost) == Report { node, is_working: false, doubt_cost }
-  expect certainly_working(node) == Report { node, is_working: true, doubt_cost: none }
-  expect certain_outage(node) == Report { node, is_working: false, doubt_cost: none }
+  expect working(node, doubt_cost)
+    == Report { node, is_working: true, doubt_cost: :amount(doubt_cost) }
+  expect outage(node, doubt_cost)
+    == Report { node, is_working: false, doubt_cost: :amount(doubt_cost) }
+  expect certainly_working(node) == Report { node, is_working: true, doubt_cost: :certain }
+  expect certain_outage(node) == Report { node, is_working: false, doubt_cost: :certain }
 }

@@ -15,7 +15,8 @@ spec fn Branch.holds(self, expected: Costs) -> Bool {
 }
 
 spec fn doubt_at(report: Evidence, node: Int, is_working: Bool) -> Int {
-  if report.node == node and report.is_working == is_working { report.doubt_cost else 0 } else { 0 }
+  :amount(cost) = report.doubt_cost else return 0
+  if report.node == node and report.is_working == is_working { cost } else { 0 }
 }
 
 spec fn own_costs(reports: [Evidence], node: Int) -> Costs {
@@ -252,7 +253,7 @@ proof fn following_is_cheapest(problem: Problem, failed: [Bool]) {
   claim problem.is_cheapest(failed) and problem.cost(failed) == sources_cost(problem, 0)
 
   prove every at, report in problem.reports {
-    if report.doubt_cost is none { not problem.overrules(failed, report) }
+    if report.doubt_cost is :certain { not problem.overrules(failed, report) }
   } by {
     if report.is_working { working_stays_supplied(problem, failed, at, report.node) }
   }
