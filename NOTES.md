@@ -11,7 +11,8 @@
 ## Rules that always hold
 1. No explanation costs less than the one I'm given, and the cost I'm told is its real cost.
 2. A report that I marked certain is never overruled, and no other report is taken as certain.
-3. If my certain reports contradict each other, I'm told which ones. Otherwise I get an answer.
+3. If my reports are all about nodes of the tree, I get an answer, unless certain ones contradict
+   each other. Then I'm told which ones.
 4. No suspected fault lies beneath another.
 5. Every outage report is either explained by a suspected fault or listed as doubted.
 6. I'm told of every other node that would explain the reports equally well, and of no node that
@@ -20,4 +21,7 @@
 ## Other rules
 - Names are compared byte for byte, so "Well" and "well" are different nodes.
 - A report about a node that isn't in the tree fails the call. It's never skipped.
+- Every contradicted report is named, but not every pair that it's in. So dropping one report from
+  each listed pair may leave another contradiction.
+- A list of nodes with several things wrong is refused for just one of them.
 - The same report given twice counts twice.

@@ -78,12 +78,14 @@ their terms.
 
 **`SupplyTree(nodes)`**
 - It's refused just if a name is repeated, a parent is unknown or the supply runs in a loop, and the
-  reason that it gives is true. Otherwise the tree has your nodes, with their parents and costs.
+  reason that it gives is true. A loop names each of its nodes once. Otherwise the tree has your
+  nodes, with their parents and costs.
 
 **`tree.diagnose(reports)`**
 - It's refused just if a report's node is unknown, or certain reports contradict each other so that
-  no explanation honors them all. A report that's named as unknown really is. Each pair that's named
-  as contradictory can't both be true, and every contradicted report is in a pair.
+  no explanation honors them all.
+- If any node is unknown, the first such report is named. Otherwise each pair that's named can't
+  both be true, no pair is repeated, and every contradicted report is in a pair.
 - No certain report is overruled. No other explanation that honors them costs less, and the cost
   that's given is the explanation's real cost.
 - No suspected fault lies beneath another.
@@ -110,8 +112,7 @@ keeps its claims.
 
 ## What's only tested
 - That `source`, `customer`, `outage` and the like make the records that they should.
-- The wording of errors, which error is given when there are several, and that no contradictory pair
-  is listed twice.
+- The wording of errors.
 - That `affected()` and `alternatives()` keep their order, and add no repeats or other names.
 - Speed, on deep and wide trees of a million nodes.
 

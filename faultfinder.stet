@@ -221,8 +221,10 @@ pub fn SupplyTree.diagnose(self, reports: [Report]) -> Diagnosis fails ReportErr
   // The call is refused just if a node is unknown, or certain reports contradict each other.
   claim if fails ReportError(error) {
     match error {
-      :unknown_node(report) => report.is_from(reports) and not has_node(@nodes, report.node)
-      :contradictory(pairs) => pairs.size > 0 and @lists_contradictions(reports, pairs)
+      :unknown_node(report) => @is_first_unknown(reports, report)
+      :contradictory(pairs) => pairs.size > 0
+        and @lists_contradictions(reports, pairs)
+        and every report in reports { has_node(@nodes, report.node) }
     }
   }
 
@@ -332,7 +334,7 @@ pub fn SupplyTree.diagnose(self, reports: [Report]) -> Diagnosis fails ReportErr
 fn SupplyTree.locate(self, reports: [Report]) -> List<Evidence> fails ReportError {
   claim if succeeds { @locates(reports, result) }
   claim if fails ReportError(error) {
-    error is :unknown_node(report) and report.is_from(reports) and not has_node(@nodes, report.node)
+    error is :unknown_node(report) and @is_first_unknown(reports, report)
   }
 
   var evidence = List<Evidence>()

@@ -11,6 +11,7 @@ spec fn is_true_of(nodes: [Node], error: TreeError) -> Bool {
     }
     :unknown_parent(name, parent) => has_link(nodes, name, parent) and not has_node(nodes, parent)
     :supply_loop(names) => names.size > 0
+      and names.all_distinct(name => name)
       and (every at in 1..names.size { has_link(nodes, names[at - 1], names[at]) })
       and has_link(nodes, names[names.size - 1], names[0])
   }
@@ -40,6 +41,13 @@ spec fn Citation.is_from(self, reports: [Report]) -> Bool {
   @index < reports.size and @node == reports[@index].node
 }
 
+// Whether a citation is of the first report whose node isn't in the tree.
+spec fn SupplyTree.is_first_unknown(self, reports: [Report], citation: Citation) -> Bool {
+  citation.is_from(reports)
+    and not has_node(@nodes, citation.node)
+    and every earlier in 0..citation.index { has_node(@nodes, reports[earlier].node) }
+}
+
 spec fn SupplyTree.contradict(self, outage: Report, working: Report) -> Bool {
   outage.doubt_cost is :certain
     and not outage.is_working
@@ -48,13 +56,14 @@ spec fn SupplyTree.contradict(self, outage: Report, working: Report) -> Bool {
     and @supplies(outage.node, working.node)
 }
 
-// Whether each pair is a contradiction, and every contradicted report is in a pair.
+// Whether the pairs are different contradictions, and every contradicted report is in one.
 spec fn SupplyTree.lists_contradictions(self, reports: [Report], pairs: [Contradiction]) -> Bool {
   (every pair in pairs {
     pair.outage.is_from(reports)
       and pair.working.is_from(reports)
       and @contradict(reports[pair.outage.index], reports[pair.working.index])
   })
+    and pairs.all_distinct(pair => pair)
     and every outage in 0..reports.size {
       every working in 0..reports.size {
         if @contradict(reports[outage], reports[working]) {

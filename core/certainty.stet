@@ -20,6 +20,7 @@ pub fn Certainties.of(problem: Problem) -> Certainties {
 // square of the number of reports.
 pub fn conflicts(problem: Problem, certain: Certainties) -> List<Conflict> {
   proved require certain.describes(problem)
+  claim result.all_distinct(pair => pair)
   claim every pair in result { problem.contradict(pair.outage, pair.working) }
   claim every outage in 0..problem.reports.size {
     every working in 0..problem.reports.size {
