@@ -101,8 +101,8 @@ their terms.
   that branch's alternatives, its faults and its customers who aren't cut off.
 - The faults, the doubted reports, the ties and the lists inside them have no repeats, and come in
   the order that's described above.
-- A node of the tree is in `affected()` just if it's a customer who's cut off, and in
-  `alternatives()` just if it's an alternative.
+- `affected()` has just the customers who are cut off, and `alternatives()` just the alternatives,
+  once each.
 
 Both calls always end, and never panic, so no sum overflows however large the costs are.
 
@@ -113,7 +113,7 @@ keeps its claims.
 ## What's only tested
 - That `source`, `customer`, `outage` and the like make the records that they should.
 - The wording of errors.
-- That `affected()` and `alternatives()` keep their order, and add no repeats or other names.
+- The order of `affected()` and `alternatives()`.
 - Speed, on deep and wide trees of a million nodes.
 
 As a check on the claims themselves, whole diagnoses are compared with a model that tries every set

@@ -298,6 +298,11 @@ pub fn SupplyTree.diagnose(self, reports: [Report]) -> Diagnosis fails ReportErr
     }
   }
 
+  // They have no other names, and no repeats.
+  claim if succeeds {
+    names_once(@nodes, result.affected()) and names_once(@nodes, result.alternatives())
+  }
+
   evidence = @locate(reports)
   problem = Problem { links: @links, reports: evidence }
   proof contradictions_agree(self, reports, problem)
@@ -327,7 +332,9 @@ pub fn SupplyTree.diagnose(self, reports: [Report]) -> Diagnosis fails ReportErr
     ties: @ties_in(solution),
   }
 
+  proof no_outage_is_lost(self, reports, found)
   proof flat_lists_agree(self, reports, found)
+  proof flat_lists_have_no_repeats(self, reports, found)
   found
 }
 

@@ -108,6 +108,11 @@ spec fn names_where(nodes: [Node], matches: fn(Node) -> Bool) -> [Text] {
   nodes.filter(matches).map(node => node.name)
 }
 
+// Whether `names` are those of different nodes.
+spec fn names_once(nodes: [Node], names: [Text]) -> Bool {
+  names.all_distinct(name => name) and every name in names { has_node(nodes, name) }
+}
+
 // Whether `citations` are just the reports that match, once each and in order.
 spec fn cites_just(citations: [Citation], reports: [Report], matches: fn(Report) -> Bool) -> Bool {
   (every at, citation in citations {

@@ -52,3 +52,133 @@ proof fn flat_lists_agree(tree: SupplyTree, reports: [Report], found: Diagnosis)
     ties_have_the_alternatives(tree, faults, alternatives, found.ties, node.name)
   }
 }
+
+// Of two nodes that supply a third, one supplies the other.
+proof fn suppliers_are_in_line(tree: SupplyTree, one: Str, other: Str, lower: Str) {
+  decreases tree.position(lower)
+  claim if tree.supplies(one, lower) and tree.supplies(other, lower) {
+    tree.supplies(one, other) or tree.supplies(other, one)
+  }
+
+  if parent_of(tree.nodes, lower) is some(parent) {
+    suppliers_are_in_line(tree, one, other, parent)
+  }
+}
+
+proof fn some_names_once(tree: SupplyTree, matches: fn(Node) -> Bool) {
+  claim names_once(tree.nodes, names_where(tree.nodes, matches))
+
+  prove tree.nodes.all_distinct(node => node.name)
+}
+
+proof fn joined_names_once<T: Exact>(nodes: [Node], groups: [T], names_of: fn(T) -> List<Text>) {
+  require every group in groups { names_once(nodes, names_of(group)) }
+  require every later in 0..groups.size {
+    every earlier in 0..later {
+      every name in names_of(groups[earlier]) { not names_of(groups[later]).has(name) }
+    }
+  }
+
+  decreases groups.size
+  claim names_once(nodes, groups.flat_map(names_of))
+
+  if groups.size > 0 {
+    joined_names_once(nodes, groups[..groups.size - 1], names_of)
+  }
+}
+
+// No fault is beneath another, so no two share a customer.
+proof fn affected_once(tree: SupplyTree, faults: [Fault]) {
+  spec names = faults.map(fault => fault.node)
+
+  require names_once(tree.nodes, names), every name in names { tree.is_highest(names, name) }
+  require every fault in faults { fault.customers == tree.customers_of(fault.node, tree.nodes) }
+
+  claim names_once(tree.nodes, faults.flat_map(fault => fault.customers))
+
+  prove every fault in faults { names_once(tree.nodes, fault.customers) } by {
+    some_names_once(tree, node => node.is_customer and tree.supplies(fault.node, node.name))
+  }
+
+  prove every later in 0..faults.size {
+    every earlier in 0..later {
+      every name in faults[earlier].customers { not faults[later].customers.has(name) }
+    }
+  } by {
+    prove names[earlier] != names[later]
+    suppliers_are_in_line(tree, names[earlier], names[later], name)
+  }
+
+  joined_names_once(tree.nodes, faults, fault => fault.customers)
+}
+
+// Ties that shared an alternative would have the same head, and so the same place in the order.
+proof fn alternatives_once(tree: SupplyTree, faults: [Text], alternatives: [Text], ties: [Tie]) {
+  require tree.lists_ties(faults, alternatives, ties), tree.are_in_order(ties)
+  claim names_once(tree.nodes, ties.flat_map(tie => tie.alternatives))
+
+  prove every tie in ties {
+    every head in alternatives {
+      if tree.is_tie_under(faults, alternatives, head, tie) {
+        names_once(tree.nodes, tie.alternatives)
+      }
+    }
+  } by {
+    some_names_once(tree, node => tree.supplies(head, node.name) and alternatives.has(node.name))
+  }
+
+  prove every later in 0..ties.size {
+    every earlier in 0..later {
+      every name in ties[earlier].alternatives { not ties[later].alternatives.has(name) }
+    }
+  } by {
+    sharing_ties_are_one(tree, faults, alternatives, ties[earlier], ties[later], name)
+  }
+
+  joined_names_once(tree.nodes, ties, tie => tie.alternatives)
+}
+
+proof fn sharing_ties_are_one(
+  tree: SupplyTree,
+  faults: [Text],
+  alternatives: [Text],
+  one: Tie,
+  other: Tie,
+  name: Text,
+) {
+  claim every head in alternatives {
+    every other_head in alternatives {
+      if tree.is_highest(alternatives, head)
+          and tree.is_highest(alternatives, other_head)
+          and tree.is_tie_under(faults, alternatives, head, one)
+          and tree.is_tie_under(faults, alternatives, other_head, other)
+          and one.alternatives.has(name)
+          and other.alternatives.has(name) {
+        one == other
+      }
+    }
+  } by {
+    suppliers_are_in_line(tree, head, other_head, name)
+    prove head == other_head
+  }
+}
+
+proof fn flat_lists_have_no_repeats(tree: SupplyTree, reports: [Report], found: Diagnosis) {
+  spec faults = found.faults.map(fault => fault.node)
+  spec alternatives = tree.alternatives_to(reports, faults)
+
+  require faults == names_where(tree.nodes, node => faults.has(node.name))
+  require every fault in faults { tree.is_highest(faults, fault) }
+  require every fault in found.faults {
+    fault.customers == tree.customers_of(fault.node, tree.nodes)
+  }
+
+  require tree.lists_ties(faults, alternatives, found.ties), tree.are_in_order(found.ties)
+
+  claim names_once(tree.nodes, found.faults.flat_map(fault => fault.customers))
+  claim names_once(tree.nodes, found.ties.flat_map(tie => tie.alternatives))
+
+  some_names_once(tree, node => faults.has(node.name))
+  affected_once(tree, found.faults)
+  alternatives_once(tree, faults, alternatives, found.ties)
+}

@@ -104,3 +104,22 @@ proof fn faults_are_not_nested(tree: SupplyTree, problem: Problem, is_fault: [Bo
     supplies_agrees(tree, problem, upper, lower)
   }
 }
+
+// An outage report is doubted just if no fault is at it or above it, and explained just if one is.
+proof fn no_outage_is_lost(tree: SupplyTree, reports: [Report], found: Diagnosis) {
+  spec faults = found.faults.map(fault => fault.node)
+
+  require cites_just(found.doubted, reports, report => tree.overrules(faults, report))
+  require every fault in found.faults { tree.lists_outages(reports, fault) }
+
+  claim every index, report in reports {
+    report.is_working
+      or cites(found.doubted, index) != any fault in found.faults { cites(fault.explains, index) }
+  } by {
+    prove cites(found.doubted, index) == tree.overrules(faults, report)
+    prove every fault in found.faults {
+      cites(fault.explains, index)
+        == (not report.is_working and tree.supplies(fault.node, report.node))
+    }
+  }
+}
