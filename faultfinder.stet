@@ -322,6 +322,8 @@ pub fn SupplyTree.diagnose(self, reports: [Report]) -> Diagnosis fails ReportErr
   proof costs_agree(self, reports, problem, @marked(solution.is_fault), solution.is_fault)
   proof faults_are_not_nested(self, problem, solution.is_fault)
   proof groups_agree(self, problem, solution.is_fault, solution.causes)
+
+  // Ties are grouped under their heads, as nodes that are out are under their faults.
   proof groups_agree(self, problem, solution.is_alternative, solution.tie_heads)
   proof alternatives_agree(self, reports, problem, solution)
   proof others_agree(self, reports, problem, solution)

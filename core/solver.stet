@@ -116,6 +116,7 @@ pub fn solve(problem: Problem, certain: Certainties) -> Solution {
     }
   } by {
     if problem.parent(lower) is some(parent) {
+      // The upper fault cuts off the lower node's parent.
       outage_spreads_down(problem, is_fault, upper, parent)
     }
   }

@@ -101,6 +101,8 @@ proof fn other_agrees(tree: SupplyTree, problem: Problem, solution: Solution, ot
     // Each of the four facts has its lemma.
     is_out_agrees(tree, problem, faults, solution.is_fault, node.name)
     is_out_agrees(tree, problem, alternatives, solution.is_alternative, node.name)
+
+    // These two are about the other explanation.
     is_out_agrees(tree, problem, other, failed, node.name)
     highest_agrees(tree, problem, other, failed, node.name)
   }

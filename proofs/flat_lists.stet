@@ -67,8 +67,6 @@ proof fn suppliers_are_in_line(tree: SupplyTree, one: Str, other: Str, lower: St
 
 proof fn some_names_once(tree: SupplyTree, matches: fn(Node) -> Bool) {
   claim names_once(tree.nodes, names_where(tree.nodes, matches))
-
-  prove tree.nodes.all_distinct(node => node.name)
 }
 
 proof fn joined_names_once<T: Exact>(nodes: [Node], groups: [T], names_of: fn(T) -> List<Text>) {
@@ -159,7 +157,6 @@ proof fn sharing_ties_are_one(
     }
   } by {
     suppliers_are_in_line(tree, head, other_head, name)
-    prove head == other_head
   }
 }
 

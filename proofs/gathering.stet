@@ -115,11 +115,5 @@ proof fn no_outage_is_lost(tree: SupplyTree, reports: [Report], found: Diagnosis
   claim every index, report in reports {
     report.is_working
       or cites(found.doubted, index) != any fault in found.faults { cites(fault.explains, index) }
-  } by {
-    prove cites(found.doubted, index) == tree.overrules(faults, report)
-    prove every fault in found.faults {
-      cites(fault.explains, index)
-        == (not report.is_working and tree.supplies(fault.node, report.node))
-    }
   }
 }
