@@ -41,10 +41,11 @@ with a `TreeError` for a repeated name, an unknown parent or a loop. Build it on
 often as you like.
 
 **A report** is `outage(node, cost)`, `working(node, cost)`, `certain_outage(node)` or
-`certainly_working(node)`, about any node. In a `Report` record made from your own table, `doubt_cost`
-is `:amount(cost)` or `:certain`. An outage says that the node has no supply, because it or a node
-above it has failed. `tree.diagnose(reports)` fails with a `ReportError` if a node is unknown, or if
-certain reports contradict each other. Reports are named by their index in your list, from 0.
+`certainly_working(node)`, about any node. In a `Report` record made from your own table,
+`doubt_cost` is `:amount(cost)` or `:certain`. An outage says that the node has no supply, because
+it or a node above it has failed. `tree.diagnose(reports)` fails with a `ReportError` if a node is
+unknown, or if certain reports contradict each other. Reports are named by their index in your list,
+from 0.
 
 **The diagnosis** has:
 
@@ -60,7 +61,8 @@ tie, you get the one that cuts off the least, so look at `ties` before you send 
 alternative takes the place of whichever suspected faults are beneath it, which may be none.
 
 Nodes and reports are listed in the order in which you gave them. Ties come in the order of each
-branch's first node in your list, whether or not the tie names that node.
+branch's first node in your list, whether or not the tie names that node. `affected()` goes fault by
+fault, and `alternatives()` tie by tie.
 
 **Costs** are Ints from 0 up, in any unit. A negative one is a panic, so check a number from outside
 with `Cost.of(n)`. If a node fails, or a report is wrong, with a chance `p` of at most a half,
@@ -78,8 +80,8 @@ their terms.
 
 **`SupplyTree(nodes)`**
 - It's refused just if a name is repeated, a parent is unknown or the supply runs in a loop, and the
-  reason that it gives is true. A loop names each of its nodes once. Otherwise the tree has your
-  nodes, with their parents and costs.
+  reason that it gives is true. A loop's nodes are named once each.
+- A tree that's accepted has your nodes, with their parents and costs.
 
 **`tree.diagnose(reports)`**
 - It's refused just if a report's node is unknown, or certain reports contradict each other so that
@@ -112,6 +114,7 @@ keeps its claims.
 
 ## What's only tested
 - That `source`, `customer`, `outage` and the like make the records that they should.
+- That a cost that may be missing, such as an unchecked `Cost.of(n)`, doesn't compile in a report.
 - The wording of errors.
 - The order of `affected()` and `alternatives()`.
 - Speed, on deep and wide trees of a million nodes.
