@@ -1,31 +1,32 @@
 # Notes
 
 ## Open questions
-- **Which explanation is returned when several cost the same?** The spec doesn't say. It's the one
-  that cuts off the least, so a node is blamed only if every cheapest explanation has it out. When
-  believing an outage report costs exactly what doubting it does, the report is doubted, and the
-  node that would explain it is listed as an alternative.
-- **What should contradictory certain reports do besides be named?** No explanation can honor them
-  all, so the call fails and gives no diagnosis, even for other parts of the tree.
-- **Does "can't be told apart" cover nodes whose costs differ?** It's taken to mean an equal total
-  cost. If a valve costs 20 and the pipe that feeds it 21, and they explain the same reports, the
-  valve is blamed and the pipe isn't mentioned. The other reading would list the pipe too.
+None.
 
 ## Rules that always hold
-1. No explanation costs less than the one I'm given, and the cost I'm told is its real cost.
+1. With silence counted, no explanation costs less than the one I'm given. The cost I'm told is its
+   real cost, and so are the three parts: faults, doubted reports and silence.
 2. A report that I marked certain is never overruled, and no other report is taken as certain.
-3. If my reports are all about nodes of the tree, I get an answer, unless certain ones contradict
-   each other. Then I'm told which ones.
+3. If my reports and exceptions are all about nodes of the tree, and no two exceptions name the same
+   node, I get an answer, unless certain reports contradict each other. Then I'm told which ones.
 4. No suspected fault lies beneath another.
 5. Every outage report is either explained by a suspected fault or listed as doubted.
-6. I'm told of every other node that would explain the reports equally well, and of no node that
-   wouldn't.
+6. I'm told of every other node that would do equally well, with silence counted, and of no node
+   that wouldn't.
+7. Every silent customer who's cut off is charged and listed exactly once, and nobody else is.
+8. Silence is never a report. It's never listed as doubted, never makes a contradiction, and never
+   overrules a certain report, however much it costs.
 
 ## Other rules
 - Names are compared byte for byte, so "Well" and "well" are different nodes.
 - A report about a node that isn't in the tree fails the call. It's never skipped.
+- A contradiction fails the whole call, with no diagnosis even for other parts of the tree.
 - Every contradicted report is named, but not every pair that it's in. So dropping one report from
   each listed pair may leave another contradiction.
+- When believing an outage report costs exactly what doubting it does, the report is doubted, and
+  the node that would explain it is listed as an alternative.
 - A node that costs nothing to blame isn't an alternative if it's beneath a suspected fault.
 - A list of nodes with several things wrong is refused for just one of them.
 - The same report given twice counts twice.
+- Two exceptions about one node are refused even if their costs are the same.
+- An exception with no silent customer at or beneath it is accepted, and changes nothing.
