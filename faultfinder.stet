@@ -166,7 +166,9 @@ ReportError is Shown {
 
 // Nodes and reports are listed in the order in which they were given.
 pub data Diagnosis {
-  cost: i128,  // The costs of the faults and of the doubted reports, added up.
+  cost: i128,  // The parts below, added up.
+  cost_of_faults: i128 = 0,
+  cost_of_doubts: i128 = 0,
   faults: List<Fault>,
   // Outage reports that no fault explains, and working ones that it denies.
   doubted: List<Citation>,
@@ -242,6 +244,13 @@ pub fn SupplyTree.diagnose(self, reports: [Report]) -> Diagnosis fails ReportErr
   // No certain report is overruled, and no explanation that honors them costs less.
   claim if succeeds {
     @is_cheapest(reports, result.suspects()) and result.cost == @cost(reports, result.suspects())
+  }
+
+  // Each part of the cost is true, and they add up to it.
+  claim if succeeds {
+    result.cost_of_faults == @cost_of_faults(result.suspects())
+      and result.cost_of_doubts == @cost_of_doubts(reports, result.suspects())
+      and result.cost == result.cost_of_faults + result.cost_of_doubts
   }
 
   // The faults are nodes of the tree, once each and in order, and none is beneath another.
@@ -329,6 +338,8 @@ pub fn SupplyTree.diagnose(self, reports: [Report]) -> Diagnosis fails ReportErr
   proof others_agree(self, reports, problem, solution)
   found = Diagnosis {
     cost: solution.cost,
+    cost_of_faults: solution.cost_of_faults,
+    cost_of_doubts: solution.cost_of_doubts,
     faults: @faults_in(solution, reports, evidence),
     doubted: solution.doubted.map(index => cite(reports, index)),
     ties: @ties_in(solution),

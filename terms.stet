@@ -90,11 +90,18 @@ spec fn SupplyTree.allows(self, reports: [Report], faults: [Text]) -> Bool {
   }
 }
 
-spec fn SupplyTree.cost(self, reports: [Report], faults: [Text]) -> Int {
+spec fn SupplyTree.cost_of_faults(self, faults: [Text]) -> Int {
   @nodes.sum(node => if faults.has(node.name) { node.failure_cost } else { 0 })
-    + reports.sum(report => {
-      if @overrules(faults, report) and report.doubt_cost is :amount(cost) { cost } else { 0 }
-    })
+}
+
+spec fn SupplyTree.cost_of_doubts(self, reports: [Report], faults: [Text]) -> Int {
+  reports.sum(report => {
+    if @overrules(faults, report) and report.doubt_cost is :amount(cost) { cost } else { 0 }
+  })
+}
+
+spec fn SupplyTree.cost(self, reports: [Report], faults: [Text]) -> Int {
+  @cost_of_faults(faults) + @cost_of_doubts(reports, faults)
 }
 
 spec fn SupplyTree.is_cheapest(self, reports: [Report], faults: [Text]) -> Bool {

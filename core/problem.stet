@@ -115,9 +115,16 @@ pub spec fn Problem.doubt_cost(self, failed: [Bool], report: Evidence) -> Int {
   if @overrules(failed, report) and report.doubt_cost is :amount(cost) { cost } else { 0 }
 }
 
-pub spec fn Problem.cost(self, failed: [Bool]) -> Int {
+pub spec fn Problem.cost_of_faults(self, failed: [Bool]) -> Int {
   range_list(0, @links.size).sum(node => @failure_cost(failed, node))
-    + @reports.sum(report => @doubt_cost(failed, report))
+}
+
+pub spec fn Problem.cost_of_doubts(self, failed: [Bool]) -> Int {
+  @reports.sum(report => @doubt_cost(failed, report))
+}
+
+pub spec fn Problem.cost(self, failed: [Bool]) -> Int {
+  @cost_of_faults(failed) + @cost_of_doubts(failed)
 }
 
 pub spec fn Problem.is_cheapest(self, failed: [Bool]) -> Bool {

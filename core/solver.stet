@@ -17,6 +17,8 @@ type Choice = fault | either | no_fault
 
 pub data Solution {
   cost: i128,
+  cost_of_faults: i128,
+  cost_of_doubts: i128,
   is_fault: List<Bool>,
   causes: List<Size?>,  // For each node that's out, the fault at it or above it.
   doubted: List<Size>,
@@ -30,6 +32,8 @@ pub fn solve(problem: Problem, certain: Certainties) -> Solution {
   // No certain report is overruled, and no explanation that honors them costs less.
   claim problem.is_cheapest(result.is_fault)
   claim result.cost == problem.cost(result.is_fault)
+  claim result.cost_of_faults == problem.cost_of_faults(result.is_fault)
+  claim result.cost_of_doubts == problem.cost_of_doubts(result.is_fault)
 
   // No fault is beneath another.
   claim every upper in 0..problem.links.size {
@@ -148,6 +152,8 @@ pub fn solve(problem: Problem, certain: Certainties) -> Solution {
 
   Solution {
     cost,
+    cost_of_faults: add_up_faults(problem, is_fault),
+    cost_of_doubts: add_up_doubts(problem, causes),
     is_fault,
     causes,
     doubted: doubted_reports(problem, causes),
@@ -251,11 +257,37 @@ fn doubted_reports(problem: Problem, causes: [Size?]) -> List<Size> {
 
   var doubted = List<Size>()
   for at, report in problem.reports {
-    is_out = causes[report.node] is not none
-    if report.is_working == is_out { doubted.push(at) }
+    if is_doubted(report, causes) { doubted.push(at) }
   }
 
   doubted
+}
+
+fn is_doubted(report: Evidence, causes: [Size?]) -> Bool {
+  is_out = causes[report.node] is not none
+  report.is_working == is_out
+}
+
+fn add_up_faults(problem: Problem, is_fault: [Bool]) -> i128 {
+  proved require is_fault.size == problem.links.size
+
+  var total: i128 = 0
+  for node, link in problem.links {
+    if is_fault[node] { total += link.failure_cost }
+  }
+
+  total
+}
+
+fn add_up_doubts(problem: Problem, causes: [Size?]) -> i128 {
+  proved require causes.size == problem.links.size
+
+  var total: i128 = 0
+  for report in problem.reports {
+    if is_doubted(report, causes) and report.doubt_cost is :amount(cost) { total += cost }
+  }
+
+  total
 }
 
 pub spec fn Solution.has_every_alternative(self, problem: Problem) -> Bool {

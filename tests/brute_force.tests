@@ -70,16 +70,26 @@ fn World.doubted(self, faults: [Text]) -> List<Citation> {
   @reports_where(report => report.is_working == @is_out(faults, report.node))
 }
 
-// Returns none if the faults overrule a certain report.
-fn World.cost(self, faults: [Text]) -> i128? {
+fn World.cost_of_faults(self, faults: [Text]) -> i128 {
   var total: i128 = 0
   for fault in faults { total += @node(fault).failure_cost }
+  total
+}
+
+// Returns none if the faults overrule a certain report.
+fn World.cost_of_doubts(self, faults: [Text]) -> i128? {
+  var total: i128 = 0
   for doubted in @doubted(faults) {
     :amount(cost) = @reports[doubted.index].doubt_cost else return none
     total += cost
   }
 
   total
+}
+
+fn World.cost(self, faults: [Text]) -> i128? {
+  doubts = try @cost_of_doubts(faults)
+  @cost_of_faults(faults) + doubts
 }
 
 // Every set of faults that has the lowest cost, with each in the order of the nodes.
@@ -119,6 +129,8 @@ fn check(world: World) {
   faults = found.suspects()
   expect cheapest.has(faults) and not world.is_nested(faults)
   expect world.cost(faults) is some(cost) and found.cost == cost
+  expect found.cost_of_faults == world.cost_of_faults(faults)
+  expect world.cost_of_doubts(faults) == found.cost_of_doubts
   expect found.faults == faults.map(fault => world.describe(fault))
   expect found.doubted == world.doubted(faults)
   expect found.affected() == faults.flat_map(fault => world.describe(fault).customers)

@@ -43,6 +43,11 @@ test "a weak working report is doubted, and a strong one splits the fault" {
   expect town().diagnose(calls + [working("cy", 3)]).suspects() == ["ann", "bo"]
 }
 
+test "the cost is split between the faults and the doubted reports" {
+  found = town().diagnose([outage("ann", 8), outage("bo", 8), working("cy", 1), outage("dee", 5)])
+  expect found.cost == 16 and found.cost_of_faults == 10 and found.cost_of_doubts == 6
+}
+
 test "reports about one node add up" {
   expect town().diagnose([outage("dee", 4), outage("dee", 4)]).suspects() == ["dee"]
 }
