@@ -137,6 +137,9 @@ pub fn certain_outage(node: Str) -> Report {
   Report { node, is_working: false, doubt_cost: :certain }
 }
 
+// What it costs to cut off a silent customer, which is one whom no report names.
+pub data Silence { usual_cost: Cost }
+
 // A report, by its index in the list that was given and the node that it's about.
 pub data Citation { index: Size, node: Text }
 
@@ -169,6 +172,7 @@ pub data Diagnosis {
   cost: i128,  // The parts below, added up.
   cost_of_faults: i128 = 0,
   cost_of_doubts: i128 = 0,
+  cost_of_silence: i128 = 0,
   faults: List<Fault>,
   // Outage reports that no fault explains, and working ones that it denies.
   doubted: List<Citation>,
@@ -213,10 +217,16 @@ pub fn Diagnosis.alternatives(self) -> List<Text> {
   @ties.flat_map(tie => tie.alternatives)
 }
 
+// Diagnoses from the reports alone, as if every silence cost were 0.
+pub fn SupplyTree.diagnose(self, reports: [Report]) -> Diagnosis fails ReportError {
+  @diagnose_with_silence(reports, Silence { usual_cost: 0 })
+}
+
 // Returns the cheapest explanation that overrules no certain report. Of several that cost the same,
 // it's the one that cuts off the least.
 // The terms that the claims use are in terms.stet.
-pub fn SupplyTree.diagnose(self, reports: [Report]) -> Diagnosis fails ReportError {
+pub fn SupplyTree.diagnose_with_silence(self, reports: [Report], silence: Silence) -> Diagnosis
+    fails ReportError {
   claim terminates
   claim never panics
 
@@ -250,7 +260,7 @@ pub fn SupplyTree.diagnose(self, reports: [Report]) -> Diagnosis fails ReportErr
   claim if succeeds {
     result.cost_of_faults == @cost_of_faults(result.suspects())
       and result.cost_of_doubts == @cost_of_doubts(reports, result.suspects())
-      and result.cost == result.cost_of_faults + result.cost_of_doubts
+      and result.cost == result.cost_of_faults + result.cost_of_doubts + result.cost_of_silence
   }
 
   // The faults are nodes of the tree, once each and in order, and none is beneath another.
@@ -313,7 +323,8 @@ pub fn SupplyTree.diagnose(self, reports: [Report]) -> Diagnosis fails ReportErr
   }
 
   evidence = @locate(reports)
-  problem = Problem { links: @links, reports: evidence }
+  silence_costs = @keep_silent(List<Cost?>.filled(@nodes.size, silence.usual_cost), evidence)
+  problem = Problem { links: @links, reports: evidence, silence_costs }
   proof contradictions_agree(self, reports, problem)
   certain = Certainties.of(problem)
   conflicts = certainty.conflicts(problem, certain)
@@ -340,6 +351,7 @@ pub fn SupplyTree.diagnose(self, reports: [Report]) -> Diagnosis fails ReportErr
     cost: solution.cost,
     cost_of_faults: solution.cost_of_faults,
     cost_of_doubts: solution.cost_of_doubts,
+    cost_of_silence: solution.cost_of_silence,
     faults: @faults_in(solution, reports, evidence),
     doubted: solution.doubted.map(index => cite(reports, index)),
     ties: @ties_in(solution),
@@ -365,6 +377,16 @@ fn SupplyTree.locate(self, reports: [Report]) -> List<Evidence> fails ReportErro
   }
 
   evidence
+}
+
+// Given a silence cost at every position, keeps just those of the customers whom no report names.
+fn SupplyTree.keep_silent(self, take costs: List<Cost?>, evidence: [Evidence]) -> List<Cost?> {
+  for row, node in @nodes {
+    if not node.is_customer { costs[@position_of_row[row]] = none }
+  }
+
+  for report in evidence { costs[report.node] = none }
+  costs
 }
 
 fn SupplyTree.faults_in(

@@ -1,10 +1,10 @@
-import ./problem { Link }
+import ./problem { Cost, Link }
 
 // Node 0 supplies 1 and 3, and node 1 supplies 2. Node 4 is another source.
 fn conflicts_among(reports: [Evidence]) -> List<Conflict> {
   parents: List<Size?> = [none, 0, 1, 0, none]
   links = parents.map(parent => Link { parent, failure_cost: 1 })
-  problem = Problem { links, reports }
+  problem = Problem { links, reports, silence_costs: List<Cost?>.filled(links.size, none) }
   conflicts(problem, Certainties.of(problem))
 }
 

@@ -17,8 +17,14 @@ pub fn Evidence.is_certainly_working(self) -> Bool { @is_working and @doubt_cost
 pub fn Evidence.is_certainly_out(self) -> Bool { not @is_working and @doubt_cost is :certain }
 
 // Every node comes after its parent, so a loop over the links passes down the tree.
-pub data Problem { links: [Link], reports: [Evidence] }
-  where is_ordered(links) and reports.all(report => report.node < links.size)
+pub data Problem {
+  links: [Link],
+  reports: [Evidence],
+  silence_costs: [Cost?],  // What it costs to cut off each node that's a silent customer.
+}
+  where is_ordered(links)
+    and reports.all(report => report.node < links.size)
+    and silence_costs.size == links.size
 
 pub fn is_ordered(links: [Link]) -> Bool {
   every node, link in links { link.parent is not some(parent) or parent < node }

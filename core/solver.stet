@@ -8,7 +8,7 @@ part proofs/cheapest, proofs/ties
 // What a node and everything beneath it cost, apart from the node's own failure. These are i128s
 // since they add up costs that may each be as large as an Int.
 data Branch {
-  if_out: i128 = 0,      // Every working report in the branch is doubted.
+  if_out: i128 = 0,      // The branch's working reports are doubted, and its silence is paid for.
   if_working: i128 = 0,  // The node's outage reports are doubted, and each child takes its choice.
 }
 
@@ -19,6 +19,7 @@ pub data Solution {
   cost: i128,
   cost_of_faults: i128,
   cost_of_doubts: i128,
+  cost_of_silence: i128,
   is_fault: List<Bool>,
   causes: List<Size?>,  // For each node that's out, the fault at it or above it.
   doubted: List<Size>,
@@ -154,6 +155,7 @@ pub fn solve(problem: Problem, certain: Certainties) -> Solution {
     cost,
     cost_of_faults: add_up_faults(problem, is_fault),
     cost_of_doubts: add_up_doubts(problem, causes),
+    cost_of_silence: add_up_silence(problem, causes),
     is_fault,
     causes,
     doubted: doubted_reports(problem, causes),
@@ -169,7 +171,7 @@ fn pass_up(problem: Problem, certain: Certainties) -> (List<Choice>, i128) {
   claim result.0.size == problem.links.size and result.1 == sources_cost(problem, 0)
   claim every node, choice in result.0 { choice == choice_at(problem, node) }
 
-  var branches = own_doubts(problem)
+  var branches = own_branches(problem)
   var choices = List.filled(problem.links.size, Choice.no_fault), total: i128 = 0
   for node, link in reverse problem.links {
     invariant every each, held in branches { held.holds(costs(problem, each, node)) }
@@ -199,14 +201,14 @@ fn pass_up(problem: Problem, certain: Certainties) -> (List<Choice>, i128) {
   (choices, total)
 }
 
-// Starts each branch with just the reports about its own node.
-fn own_doubts(problem: Problem) -> List<Branch> {
+// Starts each branch with just its own node's silence and reports.
+fn own_branches(problem: Problem) -> List<Branch> {
   claim never panics
   claim fit_within(result, problem.reports.size, 0)
   claim result.size == problem.links.size
   claim every node, branch in result { branch.holds(own_costs(problem.reports, node)) }
 
-  var branches = List.filled(problem.links.size, Branch {})
+  var branches = problem.silence_costs.map(cost => Branch { if_out: cost else 0 })
   for at, report in problem.reports {
     invariant fit_within(branches, at, 0)
 
@@ -285,6 +287,17 @@ fn add_up_doubts(problem: Problem, causes: [Size?]) -> i128 {
   var total: i128 = 0
   for report in problem.reports {
     if is_doubted(report, causes) and report.doubt_cost is :amount(cost) { total += cost }
+  }
+
+  total
+}
+
+fn add_up_silence(problem: Problem, causes: [Size?]) -> i128 {
+  proved require causes.size == problem.links.size
+
+  var total: i128 = 0
+  for node, silence_cost in problem.silence_costs {
+    if causes[node] is not none and silence_cost is some(cost) { total += cost }
   }
 
   total

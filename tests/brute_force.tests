@@ -1,11 +1,12 @@
 // Compares the package with a model that tries every set of faults. The model is written from the
 // spec's words, and shares no code with the package.
 import faultfinder {
-  Citation, Contradiction, Cost, Diagnosis, Fault, Node, Report, ReportError, SupplyTree, Tie,
+  Citation, Contradiction, Cost, Diagnosis, Fault, Node, Report, ReportError, Silence, SupplyTree,
+  Tie,
 }
 import random
 
-data World { nodes: List<Node>, reports: List<Report> }
+data World { nodes: List<Node>, reports: List<Report>, silence: Silence? = none }
 
 // With these, ties and zeros are common.
 const small_costs: List<Cost> = [0, 1, 2, 3, 4]
@@ -39,6 +40,12 @@ fn random_world(seed: u64, costs: [Cost]) -> World {
   }
 
   World { nodes, reports }
+}
+
+// The same world, with silence costs.
+fn World.with_silence(self, seed: u64, costs: [Cost]) -> World {
+  var rng = random.new(~seed)
+  World { ..self, silence: Silence { usual_cost: costs[rng.below(costs.size)] } }
 }
 
 fn World.node(self, name: Str) -> Node {
@@ -87,9 +94,26 @@ fn World.cost_of_doubts(self, faults: [Text]) -> i128? {
   total
 }
 
+fn World.silence_cost(self, _name: Str) -> Cost {
+  silence = @silence else return 0
+  silence.usual_cost
+}
+
+// The silent customers whom the faults cut off.
+fn World.silent(self, faults: [Text]) -> List<Text> {
+  cut_off = @nodes.filter(node => node.is_customer and @is_out(faults, node.name))
+  cut_off.map(node => node.name).filter(name => @reports.all(report => report.node != name))
+}
+
+fn World.cost_of_silence(self, faults: [Text]) -> i128 {
+  var total: i128 = 0
+  for name in @silent(faults) { total += @silence_cost(name) }
+  total
+}
+
 fn World.cost(self, faults: [Text]) -> i128? {
   doubts = try @cost_of_doubts(faults)
-  @cost_of_faults(faults) + doubts
+  @cost_of_faults(faults) + doubts + @cost_of_silence(faults)
 }
 
 // Every set of faults that has the lowest cost, with each in the order of the nodes.
@@ -117,9 +141,15 @@ fn World.describe(self, fault: Str) -> Fault {
   }
 }
 
+fn diagnose(world: World) -> Diagnosis {
+  tree = SupplyTree(world.nodes)
+  silence = world.silence else return tree.diagnose(world.reports)
+  tree.diagnose_with_silence(world.reports, silence)
+}
+
 fn check(world: World) {
   cheapest = world.cheapest()
-  found = SupplyTree(world.nodes).diagnose(world.reports) catch ReportError(e) {
+  found = diagnose(world) catch ReportError(e) {
     :contradictory(pairs) = e else panic("every report is about a known node")
     expect cheapest.is_empty()
     check_contradictions(world, pairs)
@@ -131,6 +161,7 @@ fn check(world: World) {
   expect world.cost(faults) is some(cost) and found.cost == cost
   expect found.cost_of_faults == world.cost_of_faults(faults)
   expect world.cost_of_doubts(faults) == found.cost_of_doubts
+  expect found.cost_of_silence == world.cost_of_silence(faults)
   expect found.faults == faults.map(fault => world.describe(fault))
   expect found.doubted == world.doubted(faults)
   expect found.affected() == faults.flat_map(fault => world.describe(fault).customers)
@@ -212,4 +243,24 @@ test "agrees with trying every set of faults, with costs of every size" {
 
 test "agrees with trying every set of faults, with generated costs" (seed: u64, costs: [Cost; 3]) {
   check(random_world(seed, costs))
+}
+
+fn check_with_silence(seed: u64, costs: [Cost]) {
+  check(random_world(seed, costs).with_silence(seed, costs))
+}
+
+test "agrees with trying every set of faults, with silence counted" {
+  set_time_limit(120s)
+  for seed in 0..3_000 { check_with_silence(u64(seed), small_costs) }
+}
+
+test "agrees with trying every set of faults, with silence costs of every size" {
+  set_time_limit(120s)
+  for seed in 0..1_240 {
+    check_with_silence(u64(seed), costs_around(1 << (seed % 62)))
+  }
+}
+
+test "agrees with the model, with generated silence costs" (seed: u64, costs: [Cost; 3]) {
+  check_with_silence(seed, costs)
 }

@@ -1,0 +1,70 @@
+import faultfinder {
+  Citation, Diagnosis, Report, Silence, SupplyTree, certain_outage, certainly_working, customer,
+  equipment, outage, source, working,
+}
+
+fn feeder() -> SupplyTree {
+  SupplyTree([
+    source("feeder", 30),
+    equipment("east", "feeder", 20),
+    equipment("west", "feeder", 20),
+    equipment("north", "feeder", 20),
+    customer("Ada", "east", 25),
+    customer("Ben", "east", 25),
+    customer("Cleo", "west", 25),
+    customer("Dev", "west", 25),
+    customer("Eve", "north", 25),
+    customer("Fay", "north", 25),
+    customer("Gus", "north", 25),
+  ])
+}
+
+fn two_calls() -> List<Report> { [outage("Ada", 50), outage("Cleo", 50)] }
+
+fn sum_of(found: Diagnosis) -> Text {
+  "{found.cost} = {found.cost_of_faults} + {found.cost_of_doubts} + {found.cost_of_silence}"
+}
+
+test "silence moves the blame down the tree, for one diagnosis only" {
+  tree = feeder()
+  found = tree.diagnose_with_silence(two_calls(), Silence { usual_cost: 4 })
+  expect found.suspects() == ["east", "west"]
+  expect found.affected() == ["Ada", "Ben", "Cleo", "Dev"]
+  expect sum_of(found) == "48 = 40 + 0 + 8" and found.doubted == [] and found.ties == []
+
+  plain = tree.diagnose(two_calls())
+  expect plain.suspects() == ["feeder"]
+  expect sum_of(plain) == "30 = 30 + 0 + 0" and plain.doubted == [] and plain.ties == []
+}
+
+test "a doubted report ends a customer's silence" {
+  reports = two_calls() + [working("Ben", 1), working("north", 0)]
+  found = feeder().diagnose_with_silence(reports, Silence { usual_cost: 4 })
+  expect found.suspects() == ["east", "west"]
+  expect found.doubted == [Citation { index: 2, node: "Ben" }]
+  expect sum_of(found) == "45 = 40 + 1 + 4" and found.ties == []
+}
+
+test "a report that costs nothing ends a customer's silence" {
+  reports = [certain_outage("east"), outage("Ada", 0), working("Ben", 0)]
+  found = feeder().diagnose_with_silence(reports, Silence { usual_cost: 4 })
+  expect found.suspects() == ["east"]
+  expect sum_of(found) == "20 = 20 + 0 + 0"
+}
+
+test "silence never overrules a certain report, however much it costs" {
+  silence = Silence { usual_cost: 9223372036854775807 }
+  found = feeder().diagnose_with_silence([certain_outage("north")], silence)
+  expect found.suspects() == ["north"]
+  expect found.faults[0].explains == [Citation { index: 0, node: "north" }]
+  expect sum_of(found) == "27670116110564327441 = 20 + 0 + 27670116110564327421"
+  expect found.doubted == [] and found.ties == []
+}
+
+test "a customer who is the fault pays for their own silence" {
+  tree =
+    SupplyTree([source("plant", 60), customer("shop", "plant", 10), customer("flat", "shop", 15)])
+  found = tree.diagnose_with_silence([outage("flat", 50)], Silence { usual_cost: 4 })
+  expect found.suspects() == ["shop"] and found.affected() == ["shop", "flat"]
+  expect sum_of(found) == "14 = 10 + 0 + 4" and found.doubted == [] and found.ties == []
+}
