@@ -181,9 +181,13 @@ pub data Diagnosis {
 
 pub data Fault {
   node: Text,
-  customers: List<Text> = [],     // The customers that it cuts off, whether or not they called.
-  explains: List<Citation> = [],  // The outage reports at it or beneath it.
+  customers: List<Text> = [],         // The customers that it cuts off, whether or not they called.
+  explains: List<Citation> = [],      // The outage reports at it or beneath it.
+  silent: List<SilentCustomer> = [],  // Those of its customers whom no report names.
 }
+
+// A silent customer who's cut off, and what their silence cost.
+pub data SilentCustomer { name: Text, cost: Cost }
 
 // A branch of the tree in which the reports can't tell the cheapest explanations apart. Ties don't
 // overlap. A fault that's in no tie is in every cheapest explanation.
@@ -352,7 +356,7 @@ pub fn SupplyTree.diagnose_with_silence(self, reports: [Report], silence: Silenc
     cost_of_faults: solution.cost_of_faults,
     cost_of_doubts: solution.cost_of_doubts,
     cost_of_silence: solution.cost_of_silence,
-    faults: @faults_in(solution, reports, evidence),
+    faults: @faults_in(solution, reports, problem),
     doubted: solution.doubted.map(index => cite(reports, index)),
     ties: @ties_in(solution),
   }
@@ -393,9 +397,9 @@ fn SupplyTree.faults_in(
   self,
   solution: Solution,
   reports: [Report],
-  evidence: [Evidence],
+  problem: Problem,
 ) -> List<Fault> {
-  proved require @is_grouped(solution), @locates(reports, evidence)
+  proved require @is_grouped(solution), @poses(reports, problem)
   claim never panics
   claim result.map(fault => fault.node) == @marked(solution.is_fault)
   claim every fault in result {
@@ -428,11 +432,16 @@ fn SupplyTree.faults_in(
     }
 
     if @nodes[row].is_customer and solution.causes[position] is some(cause) {
-      fault_at[cause].customers.push(@nodes[row].name)
+      name = @nodes[row].name
+      edit fault = fault_at[cause]
+      fault.customers.push(name)
+      if problem.silence_costs[position] is some(cost) {
+        fault.silent.push(SilentCustomer { name, cost })
+      }
     }
   }
 
-  for index, report in evidence {
+  for index, report in problem.reports {
     invariant @holds_faults(solution.is_fault, fault_at)
     invariant every _, fault in fault_at { fault.customers == @customers_of(fault.node, @nodes) }
     invariant every _, fault in fault_at { @lists_outages(reports[..index], fault) }

@@ -1,8 +1,8 @@
 // Compares the package with a model that tries every set of faults. The model is written from the
 // spec's words, and shares no code with the package.
 import faultfinder {
-  Citation, Contradiction, Cost, Diagnosis, Fault, Node, Report, ReportError, Silence, SupplyTree,
-  Tie,
+  Citation, Contradiction, Cost, Diagnosis, Fault, Node, Report, ReportError, Silence,
+  SilentCustomer, SupplyTree, Tie,
 }
 import random
 
@@ -138,6 +138,7 @@ fn World.describe(self, fault: Str) -> Fault {
     node: fault,
     customers: customers.map(node => node.name),
     explains: @reports_where(report => not report.is_working and @supplies(fault, report.node)),
+    silent: @silent([fault]).map(name => SilentCustomer { name, cost: @silence_cost(name) }),
   }
 }
 
@@ -174,6 +175,11 @@ fn check(world: World) {
   for report in world.reports_where(report => not report.is_working) {
     expect listed.count(each => each == report) == 1
   }
+
+  // Each silent customer who's cut off is listed once, and just those who are listed are charged.
+  silent = found.faults.flat_map(fault => fault.silent)
+  expect silent.map(each => each.name).sorted() == world.silent(faults).sorted()
+  expect silent.sum(each => i128(each.cost)) == found.cost_of_silence
 
   check_ties(world, found, cheapest.filter(other => not world.is_nested(other)))
 }

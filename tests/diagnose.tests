@@ -1,6 +1,6 @@
 import faultfinder {
-  Citation, Diagnosis, Fault, Report, SupplyTree, certain_outage, certainly_working, customer,
-  equipment, outage, source, working,
+  Citation, Diagnosis, Fault, Report, SilentCustomer, SupplyTree, certain_outage, certainly_working,
+  customer, equipment, outage, source, working,
 }
 import ./town { town }
 
@@ -22,7 +22,8 @@ test "one call points to the caller's own line" {
 test "two calls point to their main, and a silent neighbor is affected too" {
   found = town().diagnose([outage("ann", 8), outage("bo", 8)])
   explains = [Citation { index: 0, node: "ann" }, Citation { index: 1, node: "bo" }]
-  expect found.faults == [Fault { node: "north", customers: ["ann", "bo", "cy"], explains }]
+  silent = [SilentCustomer { name: "cy", cost: 0 }]
+  expect found.faults == [Fault { node: "north", customers: ["ann", "bo", "cy"], explains, silent }]
   expect found.cost == 10 and found.doubted == []
 }
 

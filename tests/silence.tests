@@ -21,6 +21,13 @@ fn feeder() -> SupplyTree {
 
 fn two_calls() -> List<Report> { [outage("Ada", 50), outage("Cleo", 50)] }
 
+// Each fault, with its silent customers and their costs.
+fn faults_of(found: Diagnosis) -> List<Text> {
+  found.faults.map(fault => {
+    "{fault.node} ({fault.silent.map(each => "{each.name} {each.cost}").join(", ")})"
+  })
+}
+
 fn sum_of(found: Diagnosis) -> Text {
   "{found.cost} = {found.cost_of_faults} + {found.cost_of_doubts} + {found.cost_of_silence}"
 }
@@ -28,19 +35,19 @@ fn sum_of(found: Diagnosis) -> Text {
 test "silence moves the blame down the tree, for one diagnosis only" {
   tree = feeder()
   found = tree.diagnose_with_silence(two_calls(), Silence { usual_cost: 4 })
-  expect found.suspects() == ["east", "west"]
+  expect faults_of(found) == ["east (Ben 4)", "west (Dev 4)"]
   expect found.affected() == ["Ada", "Ben", "Cleo", "Dev"]
   expect sum_of(found) == "48 = 40 + 0 + 8" and found.doubted == [] and found.ties == []
 
   plain = tree.diagnose(two_calls())
-  expect plain.suspects() == ["feeder"]
+  expect faults_of(plain) == ["feeder (Ben 0, Dev 0, Eve 0, Fay 0, Gus 0)"]
   expect sum_of(plain) == "30 = 30 + 0 + 0" and plain.doubted == [] and plain.ties == []
 }
 
 test "a doubted report ends a customer's silence" {
   reports = two_calls() + [working("Ben", 1), working("north", 0)]
   found = feeder().diagnose_with_silence(reports, Silence { usual_cost: 4 })
-  expect found.suspects() == ["east", "west"]
+  expect faults_of(found) == ["east ()", "west (Dev 4)"]
   expect found.doubted == [Citation { index: 2, node: "Ben" }]
   expect sum_of(found) == "45 = 40 + 1 + 4" and found.ties == []
 }
@@ -48,14 +55,14 @@ test "a doubted report ends a customer's silence" {
 test "a report that costs nothing ends a customer's silence" {
   reports = [certain_outage("east"), outage("Ada", 0), working("Ben", 0)]
   found = feeder().diagnose_with_silence(reports, Silence { usual_cost: 4 })
-  expect found.suspects() == ["east"]
+  expect faults_of(found) == ["east ()"]
   expect sum_of(found) == "20 = 20 + 0 + 0"
 }
 
 test "silence never overrules a certain report, however much it costs" {
-  silence = Silence { usual_cost: 9223372036854775807 }
-  found = feeder().diagnose_with_silence([certain_outage("north")], silence)
-  expect found.suspects() == ["north"]
+  most = 9223372036854775807
+  found = feeder().diagnose_with_silence([certain_outage("north")], Silence { usual_cost: most })
+  expect faults_of(found) == ["north (Eve {most}, Fay {most}, Gus {most})"]
   expect found.faults[0].explains == [Citation { index: 0, node: "north" }]
   expect sum_of(found) == "27670116110564327441 = 20 + 0 + 27670116110564327421"
   expect found.doubted == [] and found.ties == []
@@ -65,6 +72,19 @@ test "a customer who is the fault pays for their own silence" {
   tree =
     SupplyTree([source("plant", 60), customer("shop", "plant", 10), customer("flat", "shop", 15)])
   found = tree.diagnose_with_silence([outage("flat", 50)], Silence { usual_cost: 4 })
-  expect found.suspects() == ["shop"] and found.affected() == ["shop", "flat"]
+  expect faults_of(found) == ["shop (shop 4)"] and found.affected() == ["shop", "flat"]
   expect sum_of(found) == "14 = 10 + 0 + 4" and found.doubted == [] and found.ties == []
+}
+
+test "silent customers come in the order of the nodes, and a report above them ends nothing" {
+  tree = SupplyTree([
+    customer("attic", "flat", 9),
+    equipment("meter", "shop", 9),
+    customer("flat", "shop", 9),
+    customer("shop", "plant", 9),
+    source("plant", 60),
+  ])
+
+  found = tree.diagnose_with_silence([certain_outage("shop")], Silence { usual_cost: 2 })
+  expect faults_of(found) == ["shop (attic 2, flat 2)"] and sum_of(found) == "13 = 9 + 0 + 4"
 }
