@@ -138,9 +138,14 @@ pub fn certain_outage(node: Str) -> Report {
 }
 
 // What it costs to cut off a silent customer, which is one whom no report names.
-pub data Silence { usual_cost: Cost }
+pub data Silence { usual_cost: Cost, exceptions: List<Exception> = [] }
 
-// A report, by its index in the list that was given and the node that it's about.
+// The silence cost for the customers at or beneath a node, unless another exception is nearer.
+pub data Exception { node: Text, cost: Cost }
+
+pub fn exception(node: Str, cost: Cost) -> Exception { Exception { node, cost } }
+
+// A report or an exception, by its index in the list that was given and the node that it's about.
 pub data Citation { index: Size, node: Text }
 
 // Two certain reports that can't both be true, since `working` is at or beneath `outage`.
@@ -163,6 +168,20 @@ ReportError is Shown {
       :unknown_node(report) =>
         "report {report.index} is about {report.node}, which isn't in the tree"
       :contradictory(pairs) => pairs.map(pair => "{pair}").join("; ")
+    }
+  }
+}
+
+pub type SilenceError =
+  | unknown_exception(Citation)   // Its node isn't in the tree.
+  | repeated_exception(Citation)  // An earlier exception names its node.
+
+SilenceError is Shown {
+  fn text(self) -> Text {
+    match self {
+      :unknown_exception(cited) =>
+        "exception {cited.index} is about {cited.node}, which isn't in the tree"
+      :repeated_exception(cited) => "exception {cited.index} repeats {cited.node}"
     }
   }
 }
@@ -223,14 +242,16 @@ pub fn Diagnosis.alternatives(self) -> List<Text> {
 
 // Diagnoses from the reports alone, as if every silence cost were 0.
 pub fn SupplyTree.diagnose(self, reports: [Report]) -> Diagnosis fails ReportError {
-  @diagnose_with_silence(reports, Silence { usual_cost: 0 })
+  @diagnose_with_silence(reports, Silence { usual_cost: 0 }) catch SilenceError(_) {
+    panic("only an exception can be refused, and there are none")
+  }
 }
 
 // Returns the cheapest explanation that overrules no certain report. Of several that cost the same,
 // it's the one that cuts off the least.
 // The terms that the claims use are in terms.stet.
 pub fn SupplyTree.diagnose_with_silence(self, reports: [Report], silence: Silence) -> Diagnosis
-    fails ReportError {
+    fails SilenceError | ReportError {
   claim terminates
   claim never panics
 
@@ -326,8 +347,9 @@ pub fn SupplyTree.diagnose_with_silence(self, reports: [Report], silence: Silenc
     names_once(@nodes, result.affected()) and names_once(@nodes, result.alternatives())
   }
 
+  exception_costs = @place(silence.exceptions)
   evidence = @locate(reports)
-  silence_costs = @keep_silent(List<Cost?>.filled(@nodes.size, silence.usual_cost), evidence)
+  silence_costs = @keep_silent(@inherit(exception_costs, silence.usual_cost), evidence)
   problem = Problem { links: @links, reports: evidence, silence_costs }
   proof contradictions_agree(self, reports, problem)
   certain = Certainties.of(problem)
@@ -381,6 +403,34 @@ fn SupplyTree.locate(self, reports: [Report]) -> List<Evidence> fails ReportErro
   }
 
   evidence
+}
+
+// Puts each exception's cost at its node's position.
+fn SupplyTree.place(self, exceptions: [Exception]) -> List<Cost?> fails SilenceError {
+  var costs = List<Cost?>.filled(@nodes.size, none)
+  for index, given in exceptions {
+    row = @row_named.get(given.node)
+      else fail :unknown_exception(Citation { index, node: given.node })
+    position = @position_of_row[row]
+    if costs[position] is not none {
+      fail :repeated_exception(Citation { index, node: given.node })
+    }
+
+    costs[position] = given.cost
+  }
+
+  costs
+}
+
+// Gives each position with no cost of its own its parent's cost, or at a source, the usual one.
+fn SupplyTree.inherit(self, take costs: List<Cost?>, usual_cost: Cost) -> List<Cost?> {
+  for position, link in @links {
+    if costs[position] is none {
+      costs[position] = if link.parent is some(parent) { costs[parent] } else { usual_cost }
+    }
+  }
+
+  costs
 }
 
 // Given a silence cost at every position, keeps just those of the customers whom no report names.

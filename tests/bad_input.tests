@@ -1,5 +1,9 @@
-// Gives the package any list of nodes and reports, and checks that just the bad ones are refused.
-import faultfinder { Citation, Node, Report, ReportError, SupplyTree, TreeError }
+// Gives the package any nodes, reports and exceptions, and checks that just the bad ones are
+// refused.
+import faultfinder {
+  Citation, Cost, Node, Report, ReportError, Silence, SilenceError, SupplyTree, TreeError,
+  exception, source,
+}
 import ./town { town }
 
 // With so few names, repeats, missing parents and loops are all common.
@@ -80,4 +84,24 @@ test "the first report about an unknown node is named, even after a contradictio
     index: 2,
     node: stray.node,
   })
+}
+
+test "any exceptions are accepted, or the first bad one is named" (picks: List<u8>, cost: Cost) {
+  tree = SupplyTree([source("well", 1), source("", 1), source("pump", 1)])
+  given = picks.map(pick => names[pick % 4])
+  silence = Silence { usual_cost: 1, exceptions: given.map(node => exception(node, cost)) }
+  for index, node in given {
+    cited = Citation { index, node }
+    if node == "Well" {
+      expect tree.diagnose_with_silence([], silence) fails SilenceError.unknown_exception(cited)
+      return
+    }
+
+    if given[..index].has(node) {
+      expect tree.diagnose_with_silence([], silence) fails SilenceError.repeated_exception(cited)
+      return
+    }
+  }
+
+  expect tree.diagnose_with_silence([], silence).cost == 0
 }

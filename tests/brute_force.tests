@@ -1,7 +1,7 @@
 // Compares the package with a model that tries every set of faults. The model is written from the
 // spec's words, and shares no code with the package.
 import faultfinder {
-  Citation, Contradiction, Cost, Diagnosis, Fault, Node, Report, ReportError, Silence,
+  Citation, Contradiction, Cost, Diagnosis, Exception, Fault, Node, Report, ReportError, Silence,
   SilentCustomer, SupplyTree, Tie,
 }
 import random
@@ -42,10 +42,17 @@ fn random_world(seed: u64, costs: [Cost]) -> World {
   World { nodes, reports }
 }
 
-// The same world, with silence costs.
+// The same world, with a usual silence cost, and exceptions for some of its nodes in any order.
 fn World.with_silence(self, seed: u64, costs: [Cost]) -> World {
-  var rng = random.new(~seed)
-  World { ..self, silence: Silence { usual_cost: costs[rng.below(costs.size)] } }
+  var rng = random.new(~seed), exceptions = List<Exception>()
+  for node in @nodes {
+    if rng.below(3) == 0 {
+      exceptions.push(Exception { node: node.name, cost: costs[rng.below(costs.size)] })
+    }
+  }
+
+  rng.shuffle(edit exceptions)
+  World { ..self, silence: Silence { usual_cost: costs[rng.below(costs.size)], exceptions } }
 }
 
 fn World.node(self, name: Str) -> Node {
@@ -94,9 +101,12 @@ fn World.cost_of_doubts(self, faults: [Text]) -> i128? {
   total
 }
 
-fn World.silence_cost(self, _name: Str) -> Cost {
+// Of the exceptions at or above a node, the nearest is the one that's beneath all the rest.
+fn World.silence_cost(self, name: Str) -> Cost {
   silence = @silence else return 0
-  silence.usual_cost
+  above = silence.exceptions.filter(each => @supplies(each.node, name))
+  nearest = above.first_where(each => above.all(other => @supplies(other.node, each.node)))
+  nearest?.cost else silence.usual_cost
 }
 
 // The silent customers whom the faults cut off.

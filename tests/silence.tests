@@ -1,6 +1,6 @@
 import faultfinder {
-  Citation, Diagnosis, Report, Silence, SupplyTree, certain_outage, certainly_working, customer,
-  equipment, outage, source, working,
+  Citation, Diagnosis, Exception, Report, Silence, SupplyTree, Tie, certain_outage,
+  certainly_working, customer, equipment, exception, outage, source, working,
 }
 
 fn feeder() -> SupplyTree {
@@ -42,6 +42,32 @@ test "silence moves the blame down the tree, for one diagnosis only" {
   plain = tree.diagnose(two_calls())
   expect faults_of(plain) == ["feeder (Ben 0, Dev 0, Eve 0, Fay 0, Gus 0)"]
   expect sum_of(plain) == "30 = 30 + 0 + 0" and plain.doubted == [] and plain.ties == []
+}
+
+test "an exception covers the customers beneath it" {
+  silence = Silence { usual_cost: 4, exceptions: [exception("north", 0)] }
+  found = feeder().diagnose_with_silence(two_calls(), silence)
+  expect faults_of(found) == ["feeder (Ben 4, Dev 4, Eve 0, Fay 0, Gus 0)"]
+  expect sum_of(found) == "38 = 30 + 0 + 8" and found.doubted == [] and found.ties == []
+}
+
+test "the nearest exception counts, in either order, and ties go by the total" {
+  given: List<Exception> = [exception("Gus", 10), exception("north", 0)]
+  silence = Silence {
+    usual_cost: 4,
+    exceptions: if each(true, false) { given } else { given.reversed() },
+  }
+
+  found = feeder().diagnose_with_silence(two_calls(), silence)
+  expect faults_of(found) == ["east (Ben 4)", "west (Dev 4)"]
+  expect sum_of(found) == "48 = 40 + 0 + 8" and found.doubted == []
+  expect found.ties == [
+    Tie {
+      alternatives: ["feeder"],
+      faults: ["east", "west"],
+      maybe_affected: ["Eve", "Fay", "Gus"],
+    },
+  ]
 }
 
 test "a doubted report ends a customer's silence" {
@@ -87,4 +113,33 @@ test "silent customers come in the order of the nodes, and a report above them e
 
   found = tree.diagnose_with_silence([certain_outage("shop")], Silence { usual_cost: 2 })
   expect faults_of(found) == ["shop (attic 2, flat 2)"] and sum_of(found) == "13 = 9 + 0 + 4"
+}
+
+test "a report about a customer doesn't stop their exception from reaching those beneath" {
+  tree =
+    SupplyTree([source("plant", 60), customer("shop", "plant", 10), customer("flat", "shop", 15)])
+  silence = Silence { usual_cost: 4, exceptions: [exception("shop", 7)] }
+  expect faults_of(tree.diagnose_with_silence([outage("shop", 50)], silence)) == ["shop (flat 7)"]
+}
+
+fn refusal(reports: [Report], names: [Str]) -> Text {
+  silence = Silence { usual_cost: 0, exceptions: names.map(name => exception(name, 1)) }
+  _ = feeder().diagnose_with_silence(reports, silence) catch e { return "{e}" }
+  "accepted"
+}
+
+test "the first exception that's repeated or unknown is refused" {
+  expect refusal([], ["north", "north", "south"]) == "exception 1 repeats north"
+  expect refusal([], ["north", "south"]) == "exception 1 is about south, which isn't in the tree"
+  expect refusal([], ["south", "south"]) == "exception 0 is about south, which isn't in the tree"
+  expect refusal([], ["north", "Gus", "feeder"]) == "accepted"
+}
+
+test "exceptions are checked before reports" {
+  expect refusal([outage("Zed", 1)], ["north", "south"])
+    == "exception 1 is about south, which isn't in the tree"
+  expect refusal([outage("Zed", 1)], ["north"]) == "report 0 is about Zed, which isn't in the tree"
+
+  contradictory = [certain_outage("east"), certainly_working("Ada")]
+  expect refusal(contradictory, ["north", "north"]) == "exception 1 repeats north"
 }
