@@ -1,6 +1,7 @@
 // Runs trees of a million nodes, in the shapes that would overflow a stack or take quadratic time.
 import faultfinder {
-  Node, Report, SupplyTree, certain_outage, certainly_working, customer, equipment, outage, source,
+  Node, Report, Silence, SupplyTree, certain_outage, certainly_working, customer, equipment,
+  exception, outage, source,
 }
 
 const half = 500_000
@@ -59,9 +60,41 @@ fn few_calls_locate_feeders() {
   confirm(found.affected().size == 10_000 and found.doubted.is_empty(), "their homes are affected")
 }
 
+// A chain of customers, where every second one has an exception and only the first is heard from.
+fn a_chain_is_silent() {
+  var nodes: List<Node> = [
+    Node { name: "home 0", parent: none, failure_cost: 5, is_customer: true },
+  ]
+  for n in 1..2 * half { nodes.push(customer("home {n}", "home {n - 1}", 5)) }
+  exceptions = List.filled_by(half, n => exception("home {2 * n + 1}", 3))
+  silence = Silence { usual_cost: 1, exceptions }
+  found = SupplyTree(nodes).diagnose_with_silence([certain_outage("home 0")], silence)
+  confirm(found.suspects() == ["home 0"], "the first home is the fault")
+  confirm(found.doubted.is_empty() and found.ties.is_empty(), "nothing is doubted or tied")
+
+  silent = found.faults[0].silent
+  confirm(
+    silent.size == 999_999 and silent.all(each => each.cost == 3),
+    "the rest are silent, at 3",
+  )
+  confirm(
+    (found.cost, found.cost_of_faults, found.cost_of_doubts, found.cost_of_silence)
+      == (3_000_002, 5, 0, 2_999_997),
+    "3000002 = 5 + 0 + 2999997",
+  )
+}
+
+fn one_far_exception_reaches_every_home(tree: SupplyTree) {
+  silence = Silence { usual_cost: 1, exceptions: [exception("pole 0", 7)] }
+  found = tree.diagnose_with_silence([certain_outage("pole 1")], silence)
+  confirm(found.cost_of_silence == 7 * half, "every home pays the exception's cost")
+}
+
 fn main() {
   tree = broom()
   every_pole_ties_with_every_home(tree)
   every_pole_contradicts_every_home(tree)
+  one_far_exception_reaches_every_home(tree)
   few_calls_locate_feeders()
+  a_chain_is_silent()
 }
