@@ -10,6 +10,7 @@ import ./core/solver { Solution }
 part terms
 part proofs/building
 part proofs/numbering
+part proofs/silence
 part proofs/gathering
 part proofs/alternatives
 part proofs/ties
@@ -242,6 +243,19 @@ pub fn Diagnosis.alternatives(self) -> List<Text> {
 
 // Diagnoses from the reports alone, as if every silence cost were 0.
 pub fn SupplyTree.diagnose(self, reports: [Report]) -> Diagnosis fails ReportError {
+  claim terminates
+  claim never panics
+
+  // It has the same answers and the same refusals as that call, so that call's claims hold of it.
+  claim if succeeds {
+    result == @diagnose_with_silence(reports, Silence { usual_cost: 0 })
+  }
+
+  claim if fails ReportError(error) {
+    @diagnose_with_silence(reports, Silence { usual_cost: 0 }) fails ReportError(same)
+      and same == error
+  }
+
   @diagnose_with_silence(reports, Silence { usual_cost: 0 }) catch SilenceError(_) {
     panic("only an exception can be refused, and there are none")
   }
@@ -255,7 +269,12 @@ pub fn SupplyTree.diagnose_with_silence(self, reports: [Report], silence: Silenc
   claim terminates
   claim never panics
 
-  // The call is refused just if a node is unknown, or certain reports contradict each other.
+  // The exceptions are checked first, and the first that's unknown or repeated is named.
+  claim (fails SilenceError(_)) == not @accepts(silence.exceptions)
+  claim if fails SilenceError(error) { @is_first_wrong(silence.exceptions, error) }
+
+  // Otherwise it's refused just if a report's node is unknown, or certain reports contradict each
+  // other.
   claim if fails ReportError(error) {
     match error {
       :unknown_node(report) => @is_first_unknown(reports, report)
@@ -278,13 +297,15 @@ pub fn SupplyTree.diagnose_with_silence(self, reports: [Report], silence: Silenc
 
   // No certain report is overruled, and no explanation that honors them costs less.
   claim if succeeds {
-    @is_cheapest(reports, result.suspects()) and result.cost == @cost(reports, result.suspects())
+    @is_cheapest(reports, silence, result.suspects())
+      and result.cost == @cost(reports, silence, result.suspects())
   }
 
   // Each part of the cost is true, and they add up to it.
   claim if succeeds {
     result.cost_of_faults == @cost_of_faults(result.suspects())
       and result.cost_of_doubts == @cost_of_doubts(reports, result.suspects())
+      and result.cost_of_silence == @cost_of_silence(reports, silence, result.suspects())
       and result.cost == result.cost_of_faults + result.cost_of_doubts + result.cost_of_silence
   }
 
@@ -299,6 +320,24 @@ pub fn SupplyTree.diagnose_with_silence(self, reports: [Report], silence: Silenc
     every fault in result.faults {
       fault.customers == @customers_of(fault.node, @nodes) and @lists_outages(reports, fault)
     }
+  }
+
+  // Each fault lists just its own silent customers, with their costs.
+  claim if succeeds {
+    every fault in result.faults { @lists_silent(reports, silence, fault) }
+  }
+
+  // Nobody is rung twice or missed, and nobody who was heard from or has a supply is rung.
+  claim if succeeds {
+    listed = result.faults.flat_map(fault => fault.silent.map(each => each.name))
+    names_once(@nodes, listed) and every node in @nodes {
+      listed.has(node.name) == (is_silent(reports, node) and @is_out(result.suspects(), node.name))
+    }
+  }
+
+  // Nothing is charged for silence but what's listed.
+  claim if succeeds {
+    result.cost_of_silence == result.faults.sum(fault => fault.silent.sum(each => each.cost))
   }
 
   // Just the overruled reports are doubted.
@@ -317,16 +356,19 @@ pub fn SupplyTree.diagnose_with_silence(self, reports: [Report], silence: Silenc
 
   // The ties hold just the nodes that it would be as cheap to blame, branch by branch.
   claim if succeeds {
-    @lists_ties(result.suspects(), @alternatives_to(reports, result.suspects()), result.ties)
-      and @are_in_order(result.ties)
+    @lists_ties(
+      result.suspects(),
+      @alternatives_to(reports, silence, result.suspects()),
+      result.ties,
+    ) and @are_in_order(result.ties)
   }
 
   // Any other cheapest explanation cuts off at least as much, and its highest faults are all
   // listed.
   claim if succeeds {
-    alternatives = @alternatives_to(reports, result.suspects())
+    alternatives = @alternatives_to(reports, silence, result.suspects())
     every other: List<Text> {
-      if @is_cheapest(reports, other) {
+      if @is_cheapest(reports, silence, other) {
         @differs_only_in_ties(result.suspects(), alternatives, other)
       }
     }
@@ -338,7 +380,7 @@ pub fn SupplyTree.diagnose_with_silence(self, reports: [Report], silence: Silenc
       result.affected().has(node.name)
           == (node.is_customer and @is_out(result.suspects(), node.name))
         and result.alternatives().has(node.name)
-          == @is_alternative(reports, result.suspects(), node.name)
+          == @is_alternative(reports, silence, result.suspects(), node.name)
     }
   }
 
@@ -348,10 +390,12 @@ pub fn SupplyTree.diagnose_with_silence(self, reports: [Report], silence: Silenc
   }
 
   exception_costs = @place(silence.exceptions)
+  spec placed = exception_costs
   evidence = @locate(reports)
   silence_costs = @keep_silent(@inherit(exception_costs, silence.usual_cost), evidence)
   problem = Problem { links: @links, reports: evidence, silence_costs }
-  proof contradictions_agree(self, reports, problem)
+  proof silence_costs_agree(self, reports, silence, placed, problem)
+  proof contradictions_agree(self, reports, silence, problem)
   certain = Certainties.of(problem)
   conflicts = certainty.conflicts(problem, certain)
   if not conflicts.is_empty() {
@@ -364,15 +408,22 @@ pub fn SupplyTree.diagnose_with_silence(self, reports: [Report], silence: Silenc
 
   solution = solver.solve(problem, certain)
   proof marked_names_agree(self, solution.is_fault)
-  proof cheapest_by_names(self, reports, problem, @marked(solution.is_fault), solution.is_fault)
-  proof costs_agree(self, reports, problem, @marked(solution.is_fault), solution.is_fault)
+  proof cheapest_by_names(
+    self,
+    reports,
+    silence,
+    problem,
+    @marked(solution.is_fault),
+    solution.is_fault,
+  )
+  proof costs_agree(self, reports, silence, problem, @marked(solution.is_fault), solution.is_fault)
   proof faults_are_not_nested(self, problem, solution.is_fault)
   proof groups_agree(self, problem, solution.is_fault, solution.causes)
 
   // Ties are grouped under their heads, as nodes that are out are under their faults.
   proof groups_agree(self, problem, solution.is_alternative, solution.tie_heads)
-  proof alternatives_agree(self, reports, problem, solution)
-  proof others_agree(self, reports, problem, solution)
+  proof alternatives_agree(self, reports, silence, problem, solution)
+  proof others_agree(self, reports, silence, problem, solution)
   found = Diagnosis {
     cost: solution.cost,
     cost_of_faults: solution.cost_of_faults,
@@ -383,9 +434,12 @@ pub fn SupplyTree.diagnose_with_silence(self, reports: [Report], silence: Silenc
     ties: @ties_in(solution),
   }
 
+  proof silent_lists_agree(self, reports, silence, problem, found.faults)
+  proof silent_are_listed_once(self, reports, silence, found.faults)
+  proof lists_add_up(self, reports, silence, found.faults)
   proof no_outage_is_lost(self, reports, found)
-  proof flat_lists_agree(self, reports, found)
-  proof flat_lists_have_no_repeats(self, reports, found)
+  proof flat_lists_agree(self, reports, silence, found)
+  proof flat_lists_have_no_repeats(self, reports, silence, found)
   found
 }
 
@@ -407,8 +461,15 @@ fn SupplyTree.locate(self, reports: [Report]) -> List<Evidence> fails ReportErro
 
 // Puts each exception's cost at its node's position.
 fn SupplyTree.place(self, exceptions: [Exception]) -> List<Cost?> fails SilenceError {
+  claim never panics
+  claim succeeds == @accepts(exceptions)
+  claim if succeeds { @places(exceptions, result) }
+  claim if fails SilenceError(error) { @is_first_wrong(exceptions, error) }
+
   var costs = List<Cost?>.filled(@nodes.size, none)
   for index, given in exceptions {
+    invariant @accepts(exceptions[..index]) and @places(exceptions[..index], costs)
+
     row = @row_named.get(given.node)
       else fail :unknown_exception(Citation { index, node: given.node })
     position = @position_of_row[row]
@@ -424,7 +485,21 @@ fn SupplyTree.place(self, exceptions: [Exception]) -> List<Cost?> fails SilenceE
 
 // Gives each position with no cost of its own its parent's cost, or at a source, the usual one.
 fn SupplyTree.inherit(self, take costs: List<Cost?>, usual_cost: Cost) -> List<Cost?> {
+  proved require costs.size == @nodes.size
+  claim never panics
+  claim result.size == @nodes.size
+  claim every position, cost in result { cost == @inherited(old costs, usual_cost, position) }
+
   for position, link in @links {
+    invariant costs.size == @nodes.size
+    invariant every at, cost in costs {
+      if at < position {
+        cost == @inherited(old costs, usual_cost, at)
+      } else {
+        cost == (old costs)[at]
+      }
+    }
+
     if costs[position] is none {
       costs[position] = if link.parent is some(parent) { costs[parent] } else { usual_cost }
     }
@@ -435,11 +510,40 @@ fn SupplyTree.inherit(self, take costs: List<Cost?>, usual_cost: Cost) -> List<C
 
 // Given a silence cost at every position, keeps just those of the customers whom no report names.
 fn SupplyTree.keep_silent(self, take costs: List<Cost?>, evidence: [Evidence]) -> List<Cost?> {
+  proved require costs.size == @nodes.size, every report in evidence { report.node < @nodes.size }
+  claim never panics
+  claim result.size == @nodes.size
+  claim every row, node in @nodes {
+    position = @position_of_row[row]
+    is_kept = node.is_customer and every report in evidence { report.node != position }
+    result[position] == if is_kept { (old costs)[position] } else { none }
+  }
+
   for row, node in @nodes {
+    invariant costs.size == @nodes.size
+    invariant every each, position in @position_of_row {
+      costs[position]
+        == if each >= row or @nodes[each].is_customer { (old costs)[position] } else { none }
+    }
+
     if not node.is_customer { costs[@position_of_row[row]] = none }
   }
 
-  for report in evidence { costs[report.node] = none }
+  spec before = costs
+  for at, report in evidence {
+    invariant costs.size == @nodes.size
+    invariant every position, cost in costs {
+      cost
+        == if every done in evidence[..at] { done.node != position } {
+          before[position]
+        } else {
+          none
+        }
+    }
+
+    costs[report.node] = none
+  }
+
   costs
 }
 
@@ -449,12 +553,14 @@ fn SupplyTree.faults_in(
   reports: [Report],
   problem: Problem,
 ) -> List<Fault> {
-  proved require @is_grouped(solution), @poses(reports, problem)
+  proved require @is_grouped(solution), problem.links == @links, @locates(reports, problem.reports)
   claim never panics
   claim result.map(fault => fault.node) == @marked(solution.is_fault)
   claim every fault in result {
     fault.customers == @customers_of(fault.node, @nodes) and @lists_outages(reports, fault)
   }
+
+  claim every fault in result { @lists_charged(problem, @nodes, fault) }
 
   proof marked_names_agree(self, solution.is_fault)
   var fault_at = Map<Size, Fault>()
@@ -470,6 +576,7 @@ fn SupplyTree.faults_in(
         and solution.is_fault.get(at) == true
         and fault.customers.is_empty()
         and fault.explains.is_empty()
+        and fault.silent.is_empty()
     }
 
     if solution.is_fault[position] { fault_at[position] = Fault { node: @nodes[row].name } }
@@ -480,6 +587,8 @@ fn SupplyTree.faults_in(
     invariant every _, fault in fault_at {
       fault.customers == @customers_of(fault.node, @nodes[..row]) and fault.explains.is_empty()
     }
+
+    invariant every _, fault in fault_at { @lists_charged(problem, @nodes[..row], fault) }
 
     if @nodes[row].is_customer and solution.causes[position] is some(cause) {
       name = @nodes[row].name
@@ -494,6 +603,7 @@ fn SupplyTree.faults_in(
   for index, report in problem.reports {
     invariant @holds_faults(solution.is_fault, fault_at)
     invariant every _, fault in fault_at { fault.customers == @customers_of(fault.node, @nodes) }
+    invariant every _, fault in fault_at { @lists_charged(problem, @nodes, fault) }
     invariant every _, fault in fault_at { @lists_outages(reports[..index], fault) }
 
     if not report.is_working and solution.causes[report.node] is some(cause) {

@@ -48,6 +48,31 @@ spec fn SupplyTree.is_first_unknown(self, reports: [Report], citation: Citation)
     and every earlier in 0..citation.index { has_node(@nodes, reports[earlier].node) }
 }
 
+// Whether the exceptions are about different nodes of the tree.
+spec fn SupplyTree.accepts(self, exceptions: [Exception]) -> Bool {
+  every index, given in exceptions {
+    has_node(@nodes, given.node)
+      and every earlier in 0..index { exceptions[earlier].node != given.node }
+  }
+}
+
+// Whether an error cites the first exception that's wrong, and says what's wrong with it.
+spec fn SupplyTree.is_first_wrong(self, exceptions: [Exception], error: SilenceError) -> Bool {
+  cited = match error {
+    :unknown_exception(each) | :repeated_exception(each) => each
+  }
+
+  cited.index < exceptions.size
+    and cited.node == exceptions[cited.index].node
+    and @accepts(exceptions[..cited.index])
+    and match error {
+      :unknown_exception(_) => not has_node(@nodes, cited.node)
+      :repeated_exception(_) => any earlier in 0..cited.index {
+        exceptions[earlier].node == cited.node
+      }
+    }
+}
+
 spec fn SupplyTree.contradict(self, outage: Report, working: Report) -> Bool {
   outage.doubt_cost is :certain
     and not outage.is_working
@@ -90,6 +115,19 @@ spec fn SupplyTree.allows(self, reports: [Report], faults: [Text]) -> Bool {
   }
 }
 
+spec fn is_silent(reports: [Report], node: Node) -> Bool {
+  node.is_customer and every report in reports { report.node != node.name }
+}
+
+// The cost of the nearest exception at or above a node, or else the usual one.
+spec fn SupplyTree.silence_cost(self, silence: Silence, name: Str) -> Cost {
+  decreases @position(name)
+
+  if silence.exceptions.first_where(given => given.node == name) is some(own) { return own.cost }
+  parent = parent_of(@nodes, name) else return silence.usual_cost
+  @silence_cost(silence, parent)
+}
+
 spec fn SupplyTree.cost_of_faults(self, faults: [Text]) -> Int {
   @nodes.sum(node => if faults.has(node.name) { node.failure_cost } else { 0 })
 }
@@ -100,13 +138,30 @@ spec fn SupplyTree.cost_of_doubts(self, reports: [Report], faults: [Text]) -> In
   })
 }
 
-spec fn SupplyTree.cost(self, reports: [Report], faults: [Text]) -> Int {
-  @cost_of_faults(faults) + @cost_of_doubts(reports, faults)
+spec fn SupplyTree.cost_of_silence(
+  self,
+  reports: [Report],
+  silence: Silence,
+  faults: [Text],
+) -> Int {
+  @nodes.sum(node => {
+    if is_silent(reports, node) and @is_out(faults, node.name) {
+      @silence_cost(silence, node.name)
+    } else {
+      0
+    }
+  })
 }
 
-spec fn SupplyTree.is_cheapest(self, reports: [Report], faults: [Text]) -> Bool {
+spec fn SupplyTree.cost(self, reports: [Report], silence: Silence, faults: [Text]) -> Int {
+  @cost_of_faults(faults)
+    + @cost_of_doubts(reports, faults)
+    + @cost_of_silence(reports, silence, faults)
+}
+
+spec fn SupplyTree.is_cheapest(self, reports: [Report], silence: Silence, faults: [Text]) -> Bool {
   @allows(reports, faults) and every other: List<Text> {
-    not @allows(reports, other) or @cost(reports, faults) <= @cost(reports, other)
+    not @allows(reports, other) or @cost(reports, silence, faults) <= @cost(reports, silence, other)
   }
 }
 
@@ -138,6 +193,13 @@ spec fn SupplyTree.customers_of(self, fault: Str, nodes: [Node]) -> [Text] {
   names_where(nodes, node => node.is_customer and @supplies(fault, node.name))
 }
 
+// Whether a fault lists just the silent customers whom it cuts off, each with their own cost.
+spec fn SupplyTree.lists_silent(self, reports: [Report], silence: Silence, fault: Fault) -> Bool {
+  fault.silent.map(each => each.name)
+      == names_where(@nodes, node => is_silent(reports, node) and @supplies(fault.node, node.name))
+    and every each in fault.silent { each.cost == @silence_cost(silence, each.name) }
+}
+
 // Whether a fault lists just the outage reports at it or beneath it.
 spec fn SupplyTree.lists_outages(self, reports: [Report], fault: Fault) -> Bool {
   cites_just(
@@ -158,12 +220,23 @@ spec fn SupplyTree.blaming(self, faults: [Text], name: Text) -> [Text] {
 }
 
 // Whether `faults` leave a node working, though it would be cheapest to blame it too.
-spec fn SupplyTree.is_alternative(self, reports: [Report], faults: [Text], name: Text) -> Bool {
-  not @is_out(faults, name) and @is_cheapest(reports, @blaming(faults, name))
+spec fn SupplyTree.is_alternative(
+  self,
+  reports: [Report],
+  silence: Silence,
+  faults: [Text],
+  name: Text,
+) -> Bool {
+  not @is_out(faults, name) and @is_cheapest(reports, silence, @blaming(faults, name))
 }
 
-spec fn SupplyTree.alternatives_to(self, reports: [Report], faults: [Text]) -> [Text] {
-  names_where(@nodes, node => @is_alternative(reports, faults, node.name))
+spec fn SupplyTree.alternatives_to(
+  self,
+  reports: [Report],
+  silence: Silence,
+  faults: [Text],
+) -> [Text] {
+  names_where(@nodes, node => @is_alternative(reports, silence, faults, node.name))
 }
 
 // Whether a tie lists just what's at or beneath `head`.

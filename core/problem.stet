@@ -121,6 +121,16 @@ pub spec fn Problem.doubt_cost(self, failed: [Bool], report: Evidence) -> Int {
   if @overrules(failed, report) and report.doubt_cost is :amount(cost) { cost } else { 0 }
 }
 
+pub spec fn Problem.silence_at(self, node: Int) -> Int {
+  claim 0 <= result <= Int.max_value()
+
+  if @silence_costs.get(node) is some(some(cost)) { cost } else { 0 }
+}
+
+pub spec fn Problem.silence_cost(self, failed: [Bool], node: Int) -> Int {
+  if @is_out(failed, node) { @silence_at(node) } else { 0 }
+}
+
 pub spec fn Problem.cost_of_faults(self, failed: [Bool]) -> Int {
   range_list(0, @links.size).sum(node => @failure_cost(failed, node))
 }
@@ -129,8 +139,12 @@ pub spec fn Problem.cost_of_doubts(self, failed: [Bool]) -> Int {
   @reports.sum(report => @doubt_cost(failed, report))
 }
 
+pub spec fn Problem.cost_of_silence(self, failed: [Bool]) -> Int {
+  range_list(0, @links.size).sum(node => @silence_cost(failed, node))
+}
+
 pub spec fn Problem.cost(self, failed: [Bool]) -> Int {
-  @cost_of_faults(failed) + @cost_of_doubts(failed)
+  @cost_of_faults(failed) + @cost_of_doubts(failed) + @cost_of_silence(failed)
 }
 
 pub spec fn Problem.is_cheapest(self, failed: [Bool]) -> Bool {

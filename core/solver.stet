@@ -35,6 +35,7 @@ pub fn solve(problem: Problem, certain: Certainties) -> Solution {
   claim result.cost == problem.cost(result.is_fault)
   claim result.cost_of_faults == problem.cost_of_faults(result.is_fault)
   claim result.cost_of_doubts == problem.cost_of_doubts(result.is_fault)
+  claim result.cost_of_silence == problem.cost_of_silence(result.is_fault)
 
   // No fault is beneath another.
   claim every upper in 0..problem.links.size {
@@ -178,7 +179,7 @@ fn pass_up(problem: Problem, certain: Certainties) -> (List<Choice>, i128) {
     invariant every done in node..choices.size { choices[done] == choice_at(problem, done) }
     invariant total == sources_cost(problem, node)
     invariant total >= 0
-      and fit_within(branches[..node], problem.reports.size + choices.size - node, total)
+      and fit_within(branches[..node], problem.reports.size + 2 * choices.size - node, total)
 
     prove branches[node].larger_cost() <= branches[..node + 1].sum(each => each.larger_cost())
     prove 0 <= branches[..node].sum(each => each.larger_cost())
@@ -204,13 +205,13 @@ fn pass_up(problem: Problem, certain: Certainties) -> (List<Choice>, i128) {
 // Starts each branch with just its own node's silence and reports.
 fn own_branches(problem: Problem) -> List<Branch> {
   claim never panics
-  claim fit_within(result, problem.reports.size, 0)
+  claim fit_within(result, problem.links.size + problem.reports.size, 0)
   claim result.size == problem.links.size
-  claim every node, branch in result { branch.holds(own_costs(problem.reports, node)) }
+  claim every node, branch in result { branch.holds(own_costs(problem, problem.reports, node)) }
 
   var branches = problem.silence_costs.map(cost => Branch { if_out: cost else 0 })
   for at, report in problem.reports {
-    invariant fit_within(branches, at, 0)
+    invariant fit_within(branches, problem.links.size + at, 0)
 
     prove branches[report.node].larger_cost() <= branches.sum(each => each.larger_cost())
     :amount(cost) = report.doubt_cost else continue  // `choose` honors the certain ones.
@@ -272,9 +273,14 @@ fn is_doubted(report: Evidence, causes: [Size?]) -> Bool {
 
 fn add_up_faults(problem: Problem, is_fault: [Bool]) -> i128 {
   proved require is_fault.size == problem.links.size
+  claim never panics
+  claim result == problem.cost_of_faults(is_fault)
 
   var total: i128 = 0
   for node, link in problem.links {
+    invariant total == range_list(0, node).sum(done => problem.failure_cost(is_fault, done))
+    invariant 0 <= total <= node * Int.max_value()
+
     if is_fault[node] { total += link.failure_cost }
   }
 
@@ -283,9 +289,14 @@ fn add_up_faults(problem: Problem, is_fault: [Bool]) -> i128 {
 
 fn add_up_doubts(problem: Problem, causes: [Size?]) -> i128 {
   proved require causes.size == problem.links.size
+  claim never panics
+  claim result == problem.reports.sum(report => doubt_given(report, causes))
 
   var total: i128 = 0
-  for report in problem.reports {
+  for at, report in problem.reports {
+    invariant total == problem.reports[..at].sum(done => doubt_given(done, causes))
+    invariant 0 <= total <= at * Int.max_value()
+
     if is_doubted(report, causes) and report.doubt_cost is :amount(cost) { total += cost }
   }
 
@@ -294,9 +305,14 @@ fn add_up_doubts(problem: Problem, causes: [Size?]) -> i128 {
 
 fn add_up_silence(problem: Problem, causes: [Size?]) -> i128 {
   proved require causes.size == problem.links.size
+  claim never panics
+  claim result == range_list(0, causes.size).sum(node => silence_given(problem, causes, node))
 
   var total: i128 = 0
   for node, silence_cost in problem.silence_costs {
+    invariant total == range_list(0, node).sum(done => silence_given(problem, causes, done))
+    invariant 0 <= total <= node * Int.max_value()
+
     if causes[node] is not none and silence_cost is some(cost) { total += cost }
   }
 

@@ -21,29 +21,35 @@ proof fn blaming_agrees(tree: SupplyTree, problem: Problem, is_fault: [Bool], na
 proof fn cheapest_by_positions(
   tree: SupplyTree,
   reports: [Report],
+  silence: Silence,
   problem: Problem,
   best: [Bool],
   faults: [Text],
   failed: [Bool],
 ) {
-  require tree.poses(reports, problem), problem.is_cheapest(best), tree.marks(faults, failed)
-  claim tree.is_cheapest(reports, faults) == problem.is_cheapest(failed)
+  require tree.poses(reports, silence, problem),
+    problem.is_cheapest(best),
+    tree.marks(faults, failed)
+  claim tree.is_cheapest(reports, silence, faults) == problem.is_cheapest(failed)
 
-  costs_agree(tree, reports, problem, tree.marked(best), best)
-  costs_agree(tree, reports, problem, faults, failed)
-  if problem.is_cheapest(failed) { cheapest_by_names(tree, reports, problem, faults, failed) }
+  costs_agree(tree, reports, silence, problem, tree.marked(best), best)
+  costs_agree(tree, reports, silence, problem, faults, failed)
+  if problem.is_cheapest(failed) {
+    cheapest_by_names(tree, reports, silence, problem, faults, failed)
+  }
 }
 
 proof fn alternative_agrees(
   tree: SupplyTree,
   reports: [Report],
+  silence: Silence,
   problem: Problem,
   solution: Solution,
   name: Text,
 ) {
-  require tree.poses(reports, problem), problem.is_cheapest(solution.is_fault)
+  require tree.poses(reports, silence, problem), problem.is_cheapest(solution.is_fault)
   require solution.has_every_alternative(problem), tree.row_named.has(name)
-  claim tree.is_alternative(reports, tree.marked(solution.is_fault), name)
+  claim tree.is_alternative(reports, silence, tree.marked(solution.is_fault), name)
     == (solution.is_alternative.get(tree.position(name)) == true)
 
   faults = tree.marked(solution.is_fault)
@@ -53,6 +59,7 @@ proof fn alternative_agrees(
   cheapest_by_positions(
     tree,
     reports,
+    silence,
     problem,
     solution.is_fault,
     tree.blaming(faults, name),
@@ -63,19 +70,20 @@ proof fn alternative_agrees(
 proof fn alternatives_agree(
   tree: SupplyTree,
   reports: [Report],
+  silence: Silence,
   problem: Problem,
   solution: Solution,
 ) {
-  require tree.poses(reports, problem), problem.is_cheapest(solution.is_fault)
+  require tree.poses(reports, silence, problem), problem.is_cheapest(solution.is_fault)
   require solution.has_every_alternative(problem)
-  claim tree.alternatives_to(reports, tree.marked(solution.is_fault))
+  claim tree.alternatives_to(reports, silence, tree.marked(solution.is_fault))
     == tree.marked(solution.is_alternative)
 
   prove every node in tree.nodes {
-    tree.is_alternative(reports, tree.marked(solution.is_fault), node.name)
+    tree.is_alternative(reports, silence, tree.marked(solution.is_fault), node.name)
       == (solution.is_alternative.get(tree.position(node.name)) == true)
   } by {
-    alternative_agrees(tree, reports, problem, solution, node.name)
+    alternative_agrees(tree, reports, silence, problem, solution, node.name)
   }
 }
 
@@ -108,11 +116,17 @@ proof fn other_agrees(tree: SupplyTree, problem: Problem, solution: Solution, ot
   }
 }
 
-proof fn others_agree(tree: SupplyTree, reports: [Report], problem: Problem, solution: Solution) {
+proof fn others_agree(
+  tree: SupplyTree,
+  reports: [Report],
+  silence: Silence,
+  problem: Problem,
+  solution: Solution,
+) {
   spec faults = tree.marked(solution.is_fault)
   spec alternatives = tree.marked(solution.is_alternative)
 
-  require tree.poses(reports, problem),
+  require tree.poses(reports, silence, problem),
     tree.is_grouped(solution),
     problem.is_cheapest(solution.is_fault)
   require every other: List<Bool> {
@@ -120,9 +134,19 @@ proof fn others_agree(tree: SupplyTree, reports: [Report], problem: Problem, sol
   }
 
   claim every other: List<Text> {
-    if tree.is_cheapest(reports, other) { tree.differs_only_in_ties(faults, alternatives, other) }
+    if tree.is_cheapest(reports, silence, other) {
+      tree.differs_only_in_ties(faults, alternatives, other)
+    }
   } by {
-    cheapest_by_positions(tree, reports, problem, solution.is_fault, other, tree.marks_for(other))
+    cheapest_by_positions(
+      tree,
+      reports,
+      silence,
+      problem,
+      solution.is_fault,
+      other,
+      tree.marks_for(other),
+    )
     other_agrees(tree, problem, solution, other)
   }
 }

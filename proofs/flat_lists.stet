@@ -28,9 +28,9 @@ proof fn ties_have_the_alternatives(
   prove every tie in ties { not tie.alternatives.has(name) or alternatives.has(name) }
 }
 
-proof fn flat_lists_agree(tree: SupplyTree, reports: [Report], found: Diagnosis) {
+proof fn flat_lists_agree(tree: SupplyTree, reports: [Report], silence: Silence, found: Diagnosis) {
   spec faults = found.faults.map(fault => fault.node)
-  spec alternatives = tree.alternatives_to(reports, faults)
+  spec alternatives = tree.alternatives_to(reports, silence, faults)
 
   require every fault in found.faults {
     fault.customers == tree.customers_of(fault.node, tree.nodes)
@@ -47,7 +47,7 @@ proof fn flat_lists_agree(tree: SupplyTree, reports: [Report], found: Diagnosis)
 
   claim every node in tree.nodes {
     found.ties.flat_map(tie => tie.alternatives).has(node.name)
-      == tree.is_alternative(reports, faults, node.name)
+      == tree.is_alternative(reports, silence, faults, node.name)
   } by {
     ties_have_the_alternatives(tree, faults, alternatives, found.ties, node.name)
   }
@@ -160,9 +160,14 @@ proof fn sharing_ties_are_one(
   }
 }
 
-proof fn flat_lists_have_no_repeats(tree: SupplyTree, reports: [Report], found: Diagnosis) {
+proof fn flat_lists_have_no_repeats(
+  tree: SupplyTree,
+  reports: [Report],
+  silence: Silence,
+  found: Diagnosis,
+) {
   spec faults = found.faults.map(fault => fault.node)
-  spec alternatives = tree.alternatives_to(reports, faults)
+  spec alternatives = tree.alternatives_to(reports, silence, faults)
 
   require faults == names_where(tree.nodes, node => faults.has(node.name))
   require every fault in faults { tree.is_highest(faults, fault) }

@@ -19,8 +19,10 @@ spec fn SupplyTree.locates(self, reports: [Report], evidence: [Evidence]) -> Boo
   }
 }
 
-spec fn SupplyTree.poses(self, reports: [Report], problem: Problem) -> Bool {
-  problem.links == @links and @locates(reports, problem.reports)
+spec fn SupplyTree.poses(self, reports: [Report], silence: Silence, problem: Problem) -> Bool {
+  problem.links == @links
+    and @locates(reports, problem.reports)
+    and @charges(reports, silence, problem.silence_costs)
 }
 
 proof fn supplies_agrees(tree: SupplyTree, problem: Problem, upper: Str, lower: Str) {
@@ -31,8 +33,13 @@ proof fn supplies_agrees(tree: SupplyTree, problem: Problem, upper: Str, lower: 
   if parent_of(tree.nodes, lower) is some(parent) { supplies_agrees(tree, problem, upper, parent) }
 }
 
-proof fn contradictions_agree(tree: SupplyTree, reports: [Report], problem: Problem) {
-  require tree.poses(reports, problem)
+proof fn contradictions_agree(
+  tree: SupplyTree,
+  reports: [Report],
+  silence: Silence,
+  problem: Problem,
+) {
+  require tree.poses(reports, silence, problem)
   claim every outage in 0..reports.size {
     every working in 0..reports.size {
       tree.contradict(reports[outage], reports[working]) == problem.contradict(outage, working)
@@ -116,17 +123,27 @@ proof fn same_members_are_permutation(a: [Int], b: [Int]) {
   claim is_permutation(a, b)
 }
 
-proof fn failure_costs_agree(tree: SupplyTree, problem: Problem, faults: [Text], failed: [Bool]) {
-  require problem.links == tree.links, tree.marks(faults, failed)
-  claim tree.nodes.sum(node => if faults.has(node.name) { node.failure_cost } else { 0 })
-    == range_list(0, problem.links.size).sum(node => problem.failure_cost(failed, node))
+// A sum over the rows is the same as one over the positions.
+proof fn sums_agree(tree: SupplyTree, by_node: fn(Node) -> Int, by_position: fn(Int) -> Int) {
+  require every row, node in tree.nodes { by_node(node) == by_position(tree.position_of_row[row]) }
+  claim tree.nodes.sum(by_node) == range_list(0, tree.nodes.size).sum(by_position)
 
   positions = tree.position_of_row.map(position => Int(position))
-  prove every position in positions { range_list(0, problem.links.size)[position] == position }
-  same_members_are_permutation(positions, range_list(0, problem.links.size))
-  permutation_sum(
-    positions,
-    range_list(0, problem.links.size),
+  prove every position in positions { range_list(0, tree.nodes.size)[position] == position }
+  same_members_are_permutation(positions, range_list(0, tree.nodes.size))
+  permutation_sum(positions, range_list(0, tree.nodes.size), by_position)
+  prove tree.nodes.map(by_node) == positions.map(by_position)
+  prove tree.nodes.map(by_node).sum() == tree.nodes.sum(by_node)
+  prove positions.map(by_position).sum() == positions.sum(by_position)
+}
+
+proof fn failure_costs_agree(tree: SupplyTree, problem: Problem, faults: [Text], failed: [Bool]) {
+  require problem.links == tree.links, tree.marks(faults, failed)
+  claim tree.cost_of_faults(faults) == problem.cost_of_faults(failed)
+
+  sums_agree(
+    tree,
+    node => if faults.has(node.name) { node.failure_cost } else { 0 },
     node => problem.failure_cost(failed, node),
   )
 }
@@ -134,11 +151,12 @@ proof fn failure_costs_agree(tree: SupplyTree, problem: Problem, faults: [Text],
 proof fn costs_agree(
   tree: SupplyTree,
   reports: [Report],
+  silence: Silence,
   problem: Problem,
   faults: [Text],
   failed: [Bool],
 ) {
-  require tree.poses(reports, problem), tree.marks(faults, failed)
+  require tree.poses(reports, silence, problem), tree.marks(faults, failed)
   claim every at, report in reports {
     tree.overrules(faults, report) == problem.overrules(failed, problem.reports[at])
   } by {
@@ -146,25 +164,33 @@ proof fn costs_agree(
   }
 
   claim tree.allows(reports, faults) == problem.allows(failed)
-  claim tree.cost(reports, faults) == problem.cost(failed)
+  claim tree.cost_of_faults(faults) == problem.cost_of_faults(failed)
+  claim tree.cost_of_doubts(reports, faults) == problem.cost_of_doubts(failed)
+  claim tree.cost_of_silence(reports, silence, faults) == problem.cost_of_silence(failed)
+  claim tree.cost(reports, silence, faults) == problem.cost(failed)
 
   failure_costs_agree(tree, problem, faults, failed)
+  silence_sums_agree(tree, reports, silence, problem, faults, failed)
 }
 
 proof fn cheapest_by_names(
   tree: SupplyTree,
   reports: [Report],
+  silence: Silence,
   problem: Problem,
   faults: [Text],
   failed: [Bool],
 ) {
-  require tree.poses(reports, problem), tree.marks(faults, failed), problem.is_cheapest(failed)
-  claim tree.is_cheapest(reports, faults) and tree.cost(reports, faults) == problem.cost(failed)
+  require tree.poses(reports, silence, problem),
+    tree.marks(faults, failed),
+    problem.is_cheapest(failed)
+  claim tree.is_cheapest(reports, silence, faults)
+    and tree.cost(reports, silence, faults) == problem.cost(failed)
 
-  costs_agree(tree, reports, problem, faults, failed)
+  costs_agree(tree, reports, silence, problem, faults, failed)
   prove every other: List<Text> {
-    if tree.allows(reports, other) { problem.cost(failed) <= tree.cost(reports, other) }
+    if tree.allows(reports, other) { problem.cost(failed) <= tree.cost(reports, silence, other) }
   } by {
-    costs_agree(tree, reports, problem, other, tree.marks_for(other))
+    costs_agree(tree, reports, silence, problem, other, tree.marks_for(other))
   }
 }

@@ -19,9 +19,9 @@ spec fn doubt_at(report: Evidence, node: Int, is_working: Bool) -> Int {
   if report.node == node and report.is_working == is_working { cost } else { 0 }
 }
 
-spec fn own_costs(reports: [Evidence], node: Int) -> Costs {
+spec fn own_costs(problem: Problem, reports: [Evidence], node: Int) -> Costs {
   Costs {
-    if_out: reports.sum(report => doubt_at(report, node, true)),
+    if_out: problem.silence_at(node) + reports.sum(report => doubt_at(report, node, true)),
     if_working: reports.sum(report => doubt_at(report, node, false)),
   }
 }
@@ -30,7 +30,7 @@ spec fn own_costs(reports: [Evidence], node: Int) -> Costs {
 spec fn costs(problem: Problem, node: Int, next: Int) -> Costs {
   decreases max(problem.links.size - next, 0)
 
-  if next >= problem.links.size { return own_costs(problem.reports, node) }
+  if next >= problem.links.size { return own_costs(problem, problem.reports, node) }
   rest = costs(problem, node, next + 1)
   if not (problem.parent(next) is some(parent) and parent == node) { return rest }
   child = costs(problem, next, next + 1)
@@ -127,12 +127,13 @@ spec fn excess_from(problem: Problem, failed: [Bool], next: Int) -> Int {
   range_list(next, problem.links.size).sum(node => excess(problem, failed, node))
 }
 
-// Before the pass up, the branches hold each report's cost at its own node.
+// Before the pass up, the branches hold each report's cost and each silence cost at its own node.
 proof fn paid_at_first(problem: Problem, failed: [Bool], end: Int) {
   require end >= 0
   decreases end
   claim paid_before(problem, failed, end, problem.links.size)
     == range_list(0, end).sum(node => problem.failure_cost(failed, node))
+      + range_list(0, end).sum(node => problem.silence_cost(failed, node))
       + problem.reports.sum(report => doubt_before(problem, failed, report, end))
 
   if end > 0 {
@@ -276,4 +277,15 @@ spec fn is_highest(problem: Problem, is_marked: [Bool], node: Int, found: Size?)
     and problem.is_top_mark(is_marked, top)
     and problem.supplies(top, node)
     and (top == node) == problem.is_top_mark(is_marked, node)
+}
+
+// What a report and a node cost, once the pass down has found which nodes are out.
+
+spec fn doubt_given(report: Evidence, causes: [Size?]) -> Int {
+  is_out = causes.get(report.node) is some(some(_))
+  if report.is_working == is_out and report.doubt_cost is :amount(cost) { cost } else { 0 }
+}
+
+spec fn silence_given(problem: Problem, causes: [Size?], node: Int) -> Int {
+  if causes.get(node) is some(some(_)) { problem.silence_at(node) } else { 0 }
 }

@@ -1,0 +1,326 @@
+// Why just the silent customers who are cut off are charged and listed, each at their own cost.
+
+part of faultfinder
+
+// Whether `costs` has each exception's cost at its node's position, and nothing else.
+spec fn SupplyTree.places(self, exceptions: [Exception], costs: [Cost?]) -> Bool {
+  costs.size == @nodes.size and every row, node in @nodes {
+    costs[@position_of_row[row]] == exceptions.first_where(given => given.node == node.name)?.cost
+  }
+}
+
+// The nearest of `costs` at or above a position, or else the usual one.
+spec fn SupplyTree.inherited(self, costs: [Cost?], usual_cost: Cost, position: Int) -> Cost {
+  decreases max(position, 0)
+
+  if costs.get(position) is some(some(own)) { return own }
+  parent = @links.get(position)?.parent else return usual_cost
+  @inherited(costs, usual_cost, parent)
+}
+
+// Whether `costs` has each silent customer's cost at their position, and nothing else.
+spec fn SupplyTree.charges(self, reports: [Report], silence: Silence, costs: [Cost?]) -> Bool {
+  costs.size == @nodes.size and every row, node in @nodes {
+    if is_silent(reports, node) {
+      costs[@position_of_row[row]] == @silence_cost(silence, node.name)
+    } else {
+      costs[@position_of_row[row]] is none
+    }
+  }
+}
+
+proof fn inherited_agrees(tree: SupplyTree, silence: Silence, placed: [Cost?], name: Str) {
+  require tree.places(silence.exceptions, placed), tree.row_named.has(name)
+  decreases tree.position(name)
+  claim tree.inherited(placed, silence.usual_cost, tree.position(name))
+    == tree.silence_cost(silence, name)
+
+  if parent_of(tree.nodes, name) is some(parent) { inherited_agrees(tree, silence, placed, parent) }
+}
+
+proof fn silence_costs_agree(
+  tree: SupplyTree,
+  reports: [Report],
+  silence: Silence,
+  placed: [Cost?],
+  problem: Problem,
+) {
+  require tree.places(silence.exceptions, placed),
+    tree.locates(reports, problem.reports),
+    problem.links == tree.links
+  require every row, node in tree.nodes {
+    position = tree.position_of_row[row]
+    if node.is_customer and every report in problem.reports { report.node != position } {
+      problem.silence_costs[position] == tree.inherited(placed, silence.usual_cost, position)
+    } else {
+      problem.silence_costs[position] is none
+    }
+  }
+
+  claim tree.charges(reports, silence, problem.silence_costs)
+
+  prove every row, node in tree.nodes {
+    (every report in problem.reports { report.node != tree.position_of_row[row] })
+      == every report in reports { report.node != node.name }
+  }
+
+  prove every row, node in tree.nodes {
+    tree.inherited(placed, silence.usual_cost, tree.position_of_row[row])
+      == tree.silence_cost(silence, node.name)
+  } by {
+    inherited_agrees(tree, silence, placed, node.name)
+  }
+}
+
+proof fn silence_sums_agree(
+  tree: SupplyTree,
+  reports: [Report],
+  silence: Silence,
+  problem: Problem,
+  faults: [Text],
+  failed: [Bool],
+) {
+  require tree.poses(reports, silence, problem), tree.marks(faults, failed)
+  claim tree.cost_of_silence(reports, silence, faults) == problem.cost_of_silence(failed)
+
+  prove every row, node in tree.nodes {
+    tree.is_out(faults, node.name) == problem.is_out(failed, tree.position_of_row[row])
+  } by {
+    is_out_agrees(tree, problem, faults, failed, node.name)
+  }
+
+  sums_agree(
+    tree,
+    node => if is_silent(reports, node) and tree.is_out(faults, node.name) {
+      tree.silence_cost(silence, node.name)
+    } else {
+      0
+    },
+    node => problem.silence_cost(failed, node),
+  )
+}
+
+spec fn SupplyTree.is_charged(self, problem: Problem, node: Node) -> Bool {
+  node.is_customer and problem.silence_costs.get(@position(node.name)) is some(some(_))
+}
+
+// Whether a fault lists just those of `nodes` that it cuts off and the core charges for.
+spec fn SupplyTree.lists_charged(self, problem: Problem, nodes: [Node], fault: Fault) -> Bool {
+  fault.silent.map(each => each.name)
+      == names_where(nodes, node => @is_charged(problem, node) and @supplies(fault.node, node.name))
+    and every each in fault.silent { each.cost == problem.silence_at(@position(each.name)) }
+}
+
+proof fn silent_list_agrees(
+  tree: SupplyTree,
+  reports: [Report],
+  silence: Silence,
+  problem: Problem,
+  fault: Fault,
+) {
+  require tree.charges(reports, silence, problem.silence_costs),
+    tree.lists_charged(problem, tree.nodes, fault)
+  claim tree.lists_silent(reports, silence, fault)
+
+  prove every node in tree.nodes { tree.is_charged(problem, node) == is_silent(reports, node) }
+  prove every name in fault.silent.map(each => each.name) {
+    problem.silence_at(tree.position(name)) == tree.silence_cost(silence, name)
+  }
+}
+
+proof fn silent_lists_agree(
+  tree: SupplyTree,
+  reports: [Report],
+  silence: Silence,
+  problem: Problem,
+  faults: [Fault],
+) {
+  require tree.charges(reports, silence, problem.silence_costs)
+  require every fault in faults { tree.lists_charged(problem, tree.nodes, fault) }
+  claim every fault in faults { tree.lists_silent(reports, silence, fault) } by {
+    silent_list_agrees(tree, reports, silence, problem, fault)
+  }
+}
+
+proof fn listed_by_fault(
+  tree: SupplyTree,
+  reports: [Report],
+  silence: Silence,
+  fault: Fault,
+  row: Size,
+) {
+  require tree.lists_silent(reports, silence, fault), row < tree.nodes.size
+
+  spec node = tree.nodes[row]
+  claim fault.silent.map(each => each.name).has(node.name)
+    == (is_silent(reports, node) and tree.supplies(fault.node, node.name))
+
+  names_where_has(
+    tree,
+    each => is_silent(reports, each) and tree.supplies(fault.node, each.name),
+    row,
+  )
+}
+
+proof fn names_where_has(tree: SupplyTree, matches: fn(Node) -> Bool, row: Size) {
+  require row < tree.nodes.size
+  claim names_where(tree.nodes, matches).has(tree.nodes[row].name) == matches(tree.nodes[row])
+}
+
+proof fn listed_are_cut_off(
+  tree: SupplyTree,
+  reports: [Report],
+  silence: Silence,
+  faults: [Fault],
+  row: Size,
+) {
+  require every fault in faults { tree.lists_silent(reports, silence, fault) }
+  require row < tree.nodes.size
+
+  spec node = tree.nodes[row]
+  claim faults.flat_map(fault => fault.silent.map(each => each.name)).has(node.name)
+    == (is_silent(reports, node) and tree.is_out(faults.map(fault => fault.node), node.name))
+
+  prove every fault in faults {
+    fault.silent.map(each => each.name).has(node.name)
+      == (is_silent(reports, node) and tree.supplies(fault.node, node.name))
+  } by {
+    listed_by_fault(tree, reports, silence, fault, row)
+  }
+}
+
+// No fault is beneath another, so no two share a silent customer.
+proof fn silent_are_listed_once(
+  tree: SupplyTree,
+  reports: [Report],
+  silence: Silence,
+  faults: [Fault],
+) {
+  spec names = faults.map(fault => fault.node)
+  spec listed = faults.flat_map(fault => fault.silent.map(each => each.name))
+
+  require names == names_where(tree.nodes, node => names.has(node.name))
+  require every name in names { tree.is_highest(names, name) }
+  require every fault in faults { tree.lists_silent(reports, silence, fault) }
+
+  claim names_once(tree.nodes, listed)
+  claim every row, node in tree.nodes {
+    listed.has(node.name) == (is_silent(reports, node) and tree.is_out(names, node.name))
+  } by {
+    listed_are_cut_off(tree, reports, silence, faults, row)
+  }
+
+  some_names_once(tree, node => names.has(node.name))
+  prove every fault in faults { names_once(tree.nodes, fault.silent.map(each => each.name)) } by {
+    some_names_once(tree, node => is_silent(reports, node) and tree.supplies(fault.node, node.name))
+  }
+
+  prove every later in 0..faults.size {
+    every earlier in 0..later {
+      every name in faults[earlier].silent.map(each => each.name) {
+        not faults[later].silent.map(each => each.name).has(name)
+      }
+    }
+  } by {
+    prove names[earlier] != names[later]
+    suppliers_are_in_line(tree, names[earlier], names[later], name)
+  }
+
+  joined_names_once(tree.nodes, faults, fault => fault.silent.map(each => each.name))
+}
+
+proof fn one_list_adds_up(tree: SupplyTree, reports: [Report], silence: Silence, fault: Fault) {
+  require tree.lists_silent(reports, silence, fault)
+  claim fault.silent.sum(each => each.cost) == tree.cost_of_silence(reports, silence, [fault.node])
+
+  cut_off =
+    tree.nodes.filter(node => is_silent(reports, node) and tree.supplies(fault.node, node.name))
+  names = fault.silent.map(each => each.name)
+  prove fault.silent.sum(each => each.cost)
+    == fault.silent.sum(each => tree.silence_cost(silence, each.name))
+  prove fault.silent.sum(each => tree.silence_cost(silence, each.name))
+    == names.sum(name => tree.silence_cost(silence, name))
+  prove names.sum(name => tree.silence_cost(silence, name))
+    == cut_off.sum(node => tree.silence_cost(silence, node.name))
+  filter_sum(
+    tree.nodes,
+    node => is_silent(reports, node) and tree.supplies(fault.node, node.name),
+    node => tree.silence_cost(silence, node.name),
+  )
+  prove every node in tree.nodes {
+    tree.is_out([fault.node], node.name) == tree.supplies(fault.node, node.name)
+  }
+}
+
+// Faults in separate branches cut off different customers, so their silence costs add up.
+proof fn separate_faults_add_up(
+  tree: SupplyTree,
+  reports: [Report],
+  silence: Silence,
+  earlier: [Text],
+  last: Text,
+) {
+  require every name in earlier {
+    not tree.supplies(name, last) and not tree.supplies(last, name)
+  }
+
+  claim tree.cost_of_silence(reports, silence, earlier + [last])
+    == tree.cost_of_silence(reports, silence, earlier)
+      + tree.cost_of_silence(reports, silence, [last])
+
+  prove every node in tree.nodes {
+    every name in earlier {
+      not (tree.supplies(name, node.name) and tree.supplies(last, node.name))
+    }
+  } by {
+    suppliers_are_in_line(tree, name, last, node.name)
+  }
+
+  prove every node in tree.nodes {
+    tree.is_out(earlier + [last], node.name)
+      == (tree.is_out(earlier, node.name) or tree.is_out([last], node.name))
+  }
+
+  prove every node in tree.nodes {
+    not (tree.is_out(earlier, node.name) and tree.is_out([last], node.name))
+  }
+}
+
+proof fn first_lists_add_up(
+  tree: SupplyTree,
+  reports: [Report],
+  silence: Silence,
+  faults: [Fault],
+  end: Int,
+) {
+  spec names = faults.map(fault => fault.node)
+
+  require names_once(tree.nodes, names), every name in names { tree.is_highest(names, name) }
+  require every fault in faults { tree.lists_silent(reports, silence, fault) }
+  require 0 <= end <= faults.size
+  decreases end
+
+  claim faults[..end].sum(fault => fault.silent.sum(each => each.cost))
+    == tree.cost_of_silence(reports, silence, names[..end])
+
+  if end > 0 {
+    first_lists_add_up(tree, reports, silence, faults, end - 1)
+    one_list_adds_up(tree, reports, silence, faults[end - 1])
+    separate_faults_add_up(tree, reports, silence, names[..end - 1], names[end - 1])
+    prove names[..end] == names[..end - 1] + [names[end - 1]]
+  }
+}
+
+proof fn lists_add_up(tree: SupplyTree, reports: [Report], silence: Silence, faults: [Fault]) {
+  spec names = faults.map(fault => fault.node)
+
+  require names == names_where(tree.nodes, node => names.has(node.name))
+  require every name in names { tree.is_highest(names, name) }
+  require every fault in faults { tree.lists_silent(reports, silence, fault) }
+
+  claim faults.sum(fault => fault.silent.sum(each => each.cost))
+    == tree.cost_of_silence(reports, silence, names)
+
+  some_names_once(tree, node => names.has(node.name))
+  first_lists_add_up(tree, reports, silence, faults, faults.size)
+}
