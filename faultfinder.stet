@@ -491,7 +491,6 @@ fn SupplyTree.inherit(self, take costs: List<Cost?>, usual_cost: Cost) -> List<C
   claim every position, cost in result { cost == @inherited(old costs, usual_cost, position) }
 
   for position, link in @links {
-    invariant costs.size == @nodes.size
     invariant every at, cost in costs {
       if at < position {
         cost == @inherited(old costs, usual_cost, at)
@@ -520,7 +519,6 @@ fn SupplyTree.keep_silent(self, take costs: List<Cost?>, evidence: [Evidence]) -
   }
 
   for row, node in @nodes {
-    invariant costs.size == @nodes.size
     invariant every each, position in @position_of_row {
       costs[position]
         == if each >= row or @nodes[each].is_customer { (old costs)[position] } else { none }
@@ -529,17 +527,8 @@ fn SupplyTree.keep_silent(self, take costs: List<Cost?>, evidence: [Evidence]) -
     if not node.is_customer { costs[@position_of_row[row]] = none }
   }
 
-  spec before = costs
-  for at, report in evidence {
+  for report in evidence {
     invariant costs.size == @nodes.size
-    invariant every position, cost in costs {
-      cost
-        == if every done in evidence[..at] { done.node != position } {
-          before[position]
-        } else {
-          none
-        }
-    }
 
     costs[report.node] = none
   }

@@ -278,9 +278,6 @@ fn add_up_faults(problem: Problem, is_fault: [Bool]) -> i128 {
 
   var total: i128 = 0
   for node, link in problem.links {
-    invariant total == range_list(0, node).sum(done => problem.failure_cost(is_fault, done))
-    invariant 0 <= total <= node * Int.max_value()
-
     if is_fault[node] { total += link.failure_cost }
   }
 
@@ -293,10 +290,7 @@ fn add_up_doubts(problem: Problem, causes: [Size?]) -> i128 {
   claim result == problem.reports.sum(report => doubt_given(report, causes))
 
   var total: i128 = 0
-  for at, report in problem.reports {
-    invariant total == problem.reports[..at].sum(done => doubt_given(done, causes))
-    invariant 0 <= total <= at * Int.max_value()
-
+  for report in problem.reports {
     if is_doubted(report, causes) and report.doubt_cost is :amount(cost) { total += cost }
   }
 
@@ -310,9 +304,6 @@ fn add_up_silence(problem: Problem, causes: [Size?]) -> i128 {
 
   var total: i128 = 0
   for node, silence_cost in problem.silence_costs {
-    invariant total == range_list(0, node).sum(done => silence_given(problem, causes, done))
-    invariant 0 <= total <= node * Int.max_value()
-
     if causes[node] is not none and silence_cost is some(cost) { total += cost }
   }
 

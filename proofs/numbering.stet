@@ -133,8 +133,6 @@ proof fn sums_agree(tree: SupplyTree, by_node: fn(Node) -> Int, by_position: fn(
   same_members_are_permutation(positions, range_list(0, tree.nodes.size))
   permutation_sum(positions, range_list(0, tree.nodes.size), by_position)
   prove tree.nodes.map(by_node) == positions.map(by_position)
-  prove tree.nodes.map(by_node).sum() == tree.nodes.sum(by_node)
-  prove positions.map(by_position).sum() == positions.sum(by_position)
 }
 
 proof fn failure_costs_agree(tree: SupplyTree, problem: Problem, faults: [Text], failed: [Bool]) {

@@ -60,11 +60,6 @@ proof fn silence_costs_agree(
   claim tree.charges(reports, silence, problem.silence_costs)
 
   prove every row, node in tree.nodes {
-    (every report in problem.reports { report.node != tree.position_of_row[row] })
-      == every report in reports { report.node != node.name }
-  }
-
-  prove every row, node in tree.nodes {
     tree.inherited(placed, silence.usual_cost, tree.position_of_row[row])
       == tree.silence_cost(silence, node.name)
   } by {
@@ -121,11 +116,6 @@ proof fn silent_list_agrees(
   require tree.charges(reports, silence, problem.silence_costs),
     tree.lists_charged(problem, tree.nodes, fault)
   claim tree.lists_silent(reports, silence, fault)
-
-  prove every node in tree.nodes { tree.is_charged(problem, node) == is_silent(reports, node) }
-  prove every name in fault.silent.map(each => each.name) {
-    problem.silence_at(tree.position(name)) == tree.silence_cost(silence, name)
-  }
 }
 
 proof fn silent_lists_agree(
@@ -154,17 +144,6 @@ proof fn listed_by_fault(
   spec node = tree.nodes[row]
   claim fault.silent.map(each => each.name).has(node.name)
     == (is_silent(reports, node) and tree.supplies(fault.node, node.name))
-
-  names_where_has(
-    tree,
-    each => is_silent(reports, each) and tree.supplies(fault.node, each.name),
-    row,
-  )
-}
-
-proof fn names_where_has(tree: SupplyTree, matches: fn(Node) -> Bool, row: Size) {
-  require row < tree.nodes.size
-  claim names_where(tree.nodes, matches).has(tree.nodes[row].name) == matches(tree.nodes[row])
 }
 
 proof fn listed_are_cut_off(
@@ -236,20 +215,8 @@ proof fn one_list_adds_up(tree: SupplyTree, reports: [Report], silence: Silence,
   cut_off =
     tree.nodes.filter(node => is_silent(reports, node) and tree.supplies(fault.node, node.name))
   names = fault.silent.map(each => each.name)
-  prove fault.silent.sum(each => each.cost)
-    == fault.silent.sum(each => tree.silence_cost(silence, each.name))
-  prove fault.silent.sum(each => tree.silence_cost(silence, each.name))
-    == names.sum(name => tree.silence_cost(silence, name))
   prove names.sum(name => tree.silence_cost(silence, name))
     == cut_off.sum(node => tree.silence_cost(silence, node.name))
-  filter_sum(
-    tree.nodes,
-    node => is_silent(reports, node) and tree.supplies(fault.node, node.name),
-    node => tree.silence_cost(silence, node.name),
-  )
-  prove every node in tree.nodes {
-    tree.is_out([fault.node], node.name) == tree.supplies(fault.node, node.name)
-  }
 }
 
 // Faults in separate branches cut off different customers, so their silence costs add up.
@@ -275,15 +242,6 @@ proof fn separate_faults_add_up(
   } by {
     suppliers_are_in_line(tree, name, last, node.name)
   }
-
-  prove every node in tree.nodes {
-    tree.is_out(earlier + [last], node.name)
-      == (tree.is_out(earlier, node.name) or tree.is_out([last], node.name))
-  }
-
-  prove every node in tree.nodes {
-    not (tree.is_out(earlier, node.name) and tree.is_out([last], node.name))
-  }
 }
 
 proof fn first_lists_add_up(
@@ -307,7 +265,6 @@ proof fn first_lists_add_up(
     first_lists_add_up(tree, reports, silence, faults, end - 1)
     one_list_adds_up(tree, reports, silence, faults[end - 1])
     separate_faults_add_up(tree, reports, silence, names[..end - 1], names[end - 1])
-    prove names[..end] == names[..end - 1] + [names[end - 1]]
   }
 }
 
@@ -321,6 +278,5 @@ proof fn lists_add_up(tree: SupplyTree, reports: [Report], silence: Silence, fau
   claim faults.sum(fault => fault.silent.sum(each => each.cost))
     == tree.cost_of_silence(reports, silence, names)
 
-  some_names_once(tree, node => names.has(node.name))
   first_lists_add_up(tree, reports, silence, faults, faults.size)
 }
