@@ -4,7 +4,8 @@ is and isn't working. It suits water, power or data: anything where one broken n
 that's beneath it, only a few customers call, and some of them are mistaken.
 
 You give a cost for believing that each node has failed, and a cost for doubting each report. It
-returns the cheapest explanation, and says what the reports can't tell apart.
+returns the cheapest explanation, and says what the reports can't tell apart. It can also count the
+silence of customers who haven't called.
 
 ## Using it
 Add this folder to your program with `stet add DIR local/faultfinder`.
@@ -51,8 +52,8 @@ from 0.
 
 | Field | What it holds |
 |-|-|
-| `cost` | The costs of the faults and of the doubted reports, added up. |
-| `faults` | Each suspected `node`, the `customers` that it cuts off, and the outage reports that it `explains`. |
+| `cost` | The total of three parts, which are `cost_of_faults`, `cost_of_doubts` and `cost_of_silence`. |
+| `faults` | Each suspected `node`, the `customers` that it cuts off, those of them who are `silent`, and the outage reports that it `explains`. |
 | `doubted` | The outage reports that no fault explains, and the working reports at or beneath a fault. |
 | `ties` | Each branch where the reports can't settle it: the `alternatives` that would cost the same, the suspected `faults` that they put in question, and the customers who are `maybe_affected`. |
 
@@ -70,26 +71,82 @@ with `Cost.of(n)`. If a node fails, or a report is wrong, with a chance `p` of a
 cheapest explanation is then about the likeliest. Only exactly equal totals tie, so coarser costs
 give more alternatives.
 
-Time and memory grow in line with the number of nodes and reports, however deep the tree is.
-Building and diagnosing a tree of a million nodes takes about a second.
+Time and memory grow in line with the number of nodes, reports and exceptions, however deep the tree
+is. Building and diagnosing a tree of a million nodes takes about a second.
+
+## Counting silence
+With `diagnose`, it costs nothing to cut off a customer who has said nothing, so a few scattered
+calls can put the blame high in the tree. `diagnose_with_silence` charges for each such customer.
+
+```stet
+import local/faultfinder { Silence, SupplyTree, customer, equipment, exception, outage, source }
+
+fn main() {
+  tree = SupplyTree([
+    source("feeder", 30),
+    equipment("east", "feeder", 20),
+    equipment("west", "feeder", 20),
+    customer("Ada", "east", 25),
+    customer("Ben", "east", 25),
+    customer("Cleo", "west", 25),
+    customer("Dev", "west", 25),
+    customer("mill", "feeder", 25),
+  ])
+
+  calls = [outage("Ada", 50), outage("Cleo", 50)]
+  Console.print(tree.diagnose(calls).suspects().join(", "))  // feeder
+
+  // Few homes would have called by now, but the mill's meter reports by itself.
+  silence = Silence { usual_cost: 2, exceptions: [exception("mill", 23)] }
+  found = tree.diagnose_with_silence(calls, silence)
+
+  Console.print(found.suspects().join(", "))                // east, west
+  Console.print("{found.cost_of_silence} of {found.cost}")  // 4 of 44
+  for fault in found.faults {
+    for each in fault.silent { Console.print("{each.name} {each.cost}") }  // Ben 2, then Dev 2
+  }
+}
+```
+
+**To choose the cost:** if a customer who's cut off would have been heard from by now with chance
+`q`, use `10 * ln(1 / (1 - q))`, rounded. That's 2 for 15%, and 23 for 90%. The costs belong to one
+diagnosis, so you can use different ones at noon and at night on the same tree.
+
+**A customer is silent** if no report names that very node. Any report about them ends it, even one
+that costs 0 or is doubted, but a report about a node above or beneath them doesn't. An explanation
+pays for each silent customer whom it cuts off, including one who is the fault, and the alternatives
+and ties go by that total. Silence isn't a report, so it's never doubted, never makes a
+contradiction and never overrules a certain report. `diagnose` is the same call with every silence
+cost at 0, so it lists the silent customers too.
+
+**An exception** can name any node, such as a district or an empty house. A customer's cost is that
+of the nearest exception at or above them, or else the usual one, so the order of the exceptions
+doesn't matter. They're checked before the reports. The call fails with a `SilenceError` for the
+first one that's about an unknown node (`:unknown_exception`) or a node that an earlier one names
+(`:repeated_exception`), with its node and its index from 0.
 
 ## What's proved
-These hold for every list of nodes and every list of reports. They're claims on the two calls that
-you make, in faultfinder.stet, and are about your own names, costs and reports. terms.stet defines
-their terms.
+These hold for every list of nodes, every list of reports and all silence costs. They're claims on
+the calls that you make, in faultfinder.stet, and are about your own names, costs and reports.
+terms.stet defines their terms.
 
 **`SupplyTree(nodes)`**
 - It's refused just if a name is repeated, a parent is unknown or the supply runs in a loop, and the
   reason that it gives is true. A loop's nodes are named once each.
 - A tree that's accepted has your nodes, with their parents and costs.
 
-**`tree.diagnose(reports)`**
-- It's refused just if a report's node is unknown, or certain reports contradict each other so that
-  no explanation honors them all.
-- If any node is unknown, the first such report is named. Otherwise each pair that's named can't
-  both be true, no pair is repeated, and every contradicted report is in a pair.
-- No certain report is overruled. No other explanation that honors them costs less, and the cost
-  that's given is the explanation's real cost.
+**`tree.diagnose_with_silence(reports, silence)`**
+- It fails with a `SilenceError` just if an exception's node is unknown or repeated, whatever the
+  reports are. The first such exception is named, with a true reason.
+- Otherwise it's refused just if a report's node is unknown, or certain reports contradict each
+  other so that no explanation honors them all.
+- If any report's node is unknown, the first such report is named. Otherwise each pair that's named
+  can't both be true, no pair is repeated, and every contradicted report is in a pair.
+- No certain report is overruled. With silence counted, no other explanation that honors them costs
+  less. The cost and its three parts are the explanation's real ones, and the parts add up to it.
+- Each fault lists just the silent customers at it or beneath it, each at the cost of the nearest
+  exception, or else the usual one. So every silent customer who's cut off is listed exactly once,
+  and nobody else is. The listed costs add up to `cost_of_silence`.
 - No suspected fault lies beneath another.
 - Each fault lists just the customers and the outage reports at it or beneath it. The doubted
   reports are just those that the faults overrule. So every outage report is either explained or
@@ -106,21 +163,26 @@ their terms.
 - `affected()` has just the customers who are cut off, and `alternatives()` just the alternatives,
   once each.
 
-Both calls always end, and never panic, so no sum overflows however large the costs are.
+**`tree.diagnose(reports)`** gives the same answer or refusal as that call does with a usual cost of
+0 and no exceptions.
 
-The proofs start from `Node` and `Report` records, whose costs can't be negative, and stop at the
-`Diagnosis` or the error. They assume that memory doesn't run out, and that Stet's standard library
-keeps its claims.
+All three calls always end, and never panic, so no sum overflows however large the costs are.
+
+The proofs start from `Node`, `Report` and `Silence` records, whose costs can't be negative, and
+stop at the `Diagnosis` or the error. They assume that memory doesn't run out, and that Stet's
+standard library keeps its claims.
 
 ## What's only tested
-- That `source`, `customer`, `outage` and the like make the records that they should.
+- That `source`, `customer`, `outage`, `exception` and the like make the records that they should.
 - That a cost that may be missing, such as an unchecked `Cost.of(n)`, doesn't compile in a report.
 - The wording of errors.
 - The order of `affected()` and `alternatives()`.
+- That reordering the exceptions leaves the whole diagnosis the same.
 - Speed, on deep and wide trees of a million nodes.
 
 As a check on the claims themselves, whole diagnoses are compared with a model that tries every set
-of faults, on thousands of small trees with costs of every size.
+of faults, on thousands of small trees with and without silence, and with costs of every size.
 
 ## What's checked at run time
-A cost that's negative panics where you make the node or the report, before either call.
+A cost that's negative panics where you make the node, the report, the exception or the `Silence`,
+before any call.
