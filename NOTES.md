@@ -1,12 +1,19 @@
 # Notes
 
 ## Open questions
-None.
+- **Should a node that was found broken be listed when it's beneath another fault?** The ticket asks
+  for every such node among the faults, but rule 4 forbids one fault beneath another, and rules 1
+  and 2 can call for the higher one. Say that east is found broken, and feeder is found broken too,
+  or is certainly out, or is cheaper to blame for the other calls. The rules are kept: the only
+  fault is feeder, and it cites east's report among those that it explains. So east still needs
+  repair, but isn't in `suspects()`. A separate list on each fault, of the nodes found broken
+  beneath it, would show it without bending a rule. Is that wanted?
 
 ## Rules that always hold
 1. With silence counted, no explanation costs less than the one I'm given. The cost I'm told is its
    real cost, and so are the three parts: faults, doubted reports and silence.
-2. A report that I marked certain is never overruled, and no other report is taken as certain.
+2. A report that I marked certain, or that a node was found broken, is never overruled or doubted,
+   and no other report is taken as certain.
 3. If my reports and exceptions are all about nodes of the tree, and no two exceptions name the same
    node, I get an answer, unless certain reports contradict each other. Then I'm told which ones.
 4. No suspected fault lies beneath another.
@@ -16,6 +23,10 @@ None.
 7. Every silent customer who's cut off is charged and listed exactly once, and nobody else is.
 8. Silence is never a report. It's never listed as doubted, never makes a contradiction, and never
    overrules a certain report, however much it costs.
+9. I'm never charged the failure cost of a node that was found broken, and no other node's failure
+   cost is let off. That lasts for one diagnosis. In every other way, the report is a certain outage.
+10. A node that was found broken is a suspected fault, unless every cheapest explanation has a fault
+    above it. Either way, a fault cites its report.
 
 ## Other rules
 - Names are compared byte for byte, so "Well" and "well" are different nodes.
@@ -30,3 +41,6 @@ None.
 - The same report given twice counts twice.
 - Two exceptions about one node are refused even if their costs are the same.
 - An exception with no silent customer at or beneath it is accepted, and changes nothing.
+- When blaming a node above one that was found broken costs just the same, the found node is the
+  fault. It's also among that tie's faults, since the alternative would take its place in the list.
+- A contradiction is worded the same for a node that was found broken as for a certain outage.
