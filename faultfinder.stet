@@ -120,7 +120,12 @@ fn parent_row(node: Node, row_named: Map<Text, Size>) -> Size? fails TreeError {
 }
 
 // What someone says about a node. It can be any node, and a node can have any number of reports.
-pub data Report { node: Text, is_working: Bool, doubt_cost: DoubtCost }
+pub data Report {
+  node: Text,
+  is_working: Bool,
+  doubt_cost: DoubtCost,
+  is_found_broken: Bool = false,  // The node itself has failed, and doesn't just lack a supply.
+} where not is_found_broken or (not is_working and doubt_cost is :certain)
 
 pub fn working(node: Str, doubt_cost: Cost) -> Report {
   Report { node, is_working: true, doubt_cost: :amount(doubt_cost) }
@@ -136,6 +141,12 @@ pub fn certainly_working(node: Str) -> Report {
 
 pub fn certain_outage(node: Str) -> Report {
   Report { node, is_working: false, doubt_cost: :certain }
+}
+
+// A certain outage whose failure has been seen, so the node costs nothing to blame. It's a
+// suspected fault unless it's beneath another, which then explains this report.
+pub fn found_broken(node: Str) -> Report {
+  Report { node, is_working: false, doubt_cost: :certain, is_found_broken: true }
 }
 
 // What it costs to cut off a silent customer, which is one whom no report names.
@@ -393,7 +404,8 @@ pub fn SupplyTree.diagnose_with_silence(self, reports: [Report], silence: Silenc
   spec placed = exception_costs
   evidence = @locate(reports)
   silence_costs = @keep_silent(@inherit(exception_costs, silence.usual_cost), evidence)
-  problem = Problem { links: @links, reports: evidence, silence_costs }
+  is_found_broken = @mark_found_broken(reports, evidence)
+  problem = Problem { links: @links, reports: evidence, silence_costs, is_found_broken }
   proof silence_costs_agree(self, reports, silence, placed, problem)
   proof contradictions_agree(self, reports, silence, problem)
   certain = Certainties.of(problem)
@@ -457,6 +469,16 @@ fn SupplyTree.locate(self, reports: [Report]) -> List<Evidence> fails ReportErro
   }
 
   evidence
+}
+
+// Marks the position of each node that was found broken.
+fn SupplyTree.mark_found_broken(self, reports: [Report], evidence: [Evidence]) -> List<Bool> {
+  var is_marked = List.filled(@nodes.size, false)
+  for index, report in reports {
+    if report.is_found_broken { is_marked[evidence[index].node] = true }
+  }
+
+  is_marked
 }
 
 // Puts each exception's cost at its node's position.

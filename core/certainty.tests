@@ -4,7 +4,9 @@ import ./problem { Cost, Link }
 fn conflicts_among(reports: [Evidence]) -> List<Conflict> {
   parents: List<Size?> = [none, 0, 1, 0, none]
   links = parents.map(parent => Link { parent, failure_cost: 1 })
-  problem = Problem { links, reports, silence_costs: List<Cost?>.filled(links.size, none) }
+  silence_costs = List<Cost?>.filled(links.size, none)
+  is_found_broken = List.filled(links.size, false)
+  problem = Problem { links, reports, silence_costs, is_found_broken }
   conflicts(problem, Certainties.of(problem))
 }
 

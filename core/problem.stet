@@ -21,10 +21,17 @@ pub data Problem {
   links: [Link],
   reports: [Evidence],
   silence_costs: [Cost?],  // What it costs to cut off each node that's a silent customer.
+  is_found_broken: [Bool],
 }
   where is_ordered(links)
     and reports.all(report => report.node < links.size)
     and silence_costs.size == links.size
+    and is_found_broken.size == links.size
+
+// A failure that has been seen costs nothing to believe.
+pub fn Problem.cost_to_blame(self, node: Size) -> Cost {
+  if @is_found_broken[node] { 0 } else { @links[node].failure_cost }
+}
 
 pub fn is_ordered(links: [Link]) -> Bool {
   every node, link in links { link.parent is not some(parent) or parent < node }

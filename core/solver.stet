@@ -188,7 +188,7 @@ fn pass_up(problem: Problem, certain: Certainties) -> (List<Choice>, i128) {
     }
 
     branch = branches[node]
-    if_failed = branch.if_out + link.failure_cost
+    if_failed = branch.if_out + problem.cost_to_blame(node)
     choices[node] = choose(certain, node, if_failed, branch.if_working)
     lowest = if choices[node] == :fault { if_failed } else { branch.if_working }
     if link.parent is some(parent) {
@@ -277,8 +277,8 @@ fn add_up_faults(problem: Problem, is_fault: [Bool]) -> i128 {
   claim result == problem.cost_of_faults(is_fault)
 
   var total: i128 = 0
-  for node, link in problem.links {
-    if is_fault[node] { total += link.failure_cost }
+  for node in 0..problem.links.size {
+    if is_fault[node] { total += problem.cost_to_blame(node) }
   }
 
   total

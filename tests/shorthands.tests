@@ -1,7 +1,7 @@
 // The proofs start from records, so these check the functions that make them.
 import faultfinder {
   Cost, Exception, Node, Report, certain_outage, certainly_working, customer, equipment, exception,
-  outage, source, working,
+  found_broken, outage, source, working,
 }
 
 test "a node holds just what it was given" (name: Text, parent: Text, failure_cost: Cost) {
@@ -18,6 +18,8 @@ test "a report holds just what it was given" (node: Text, doubt_cost: Cost) {
     == Report { node, is_working: false, doubt_cost: :amount(doubt_cost) }
   expect certainly_working(node) == Report { node, is_working: true, doubt_cost: :certain }
   expect certain_outage(node) == Report { node, is_working: false, doubt_cost: :certain }
+  expect found_broken(node) == Report { ..certain_outage(node), is_found_broken: true }
+  expect not certain_outage(node).is_found_broken
 }
 
 test "an exception holds just what it was given" (node: Text, cost: Cost) {

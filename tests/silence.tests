@@ -2,22 +2,7 @@ import faultfinder {
   Citation, Diagnosis, Exception, Report, Silence, SupplyTree, Tie, certain_outage,
   certainly_working, customer, equipment, exception, outage, source, working,
 }
-
-fn feeder() -> SupplyTree {
-  SupplyTree([
-    source("feeder", 30),
-    equipment("east", "feeder", 20),
-    equipment("west", "feeder", 20),
-    equipment("north", "feeder", 20),
-    customer("Ada", "east", 25),
-    customer("Ben", "east", 25),
-    customer("Cleo", "west", 25),
-    customer("Dev", "west", 25),
-    customer("Eve", "north", 25),
-    customer("Fay", "north", 25),
-    customer("Gus", "north", 25),
-  ])
-}
+import ./feeder { feeder, sum_of }
 
 fn two_calls() -> List<Report> { [outage("Ada", 50), outage("Cleo", 50)] }
 
@@ -26,10 +11,6 @@ fn faults_of(found: Diagnosis) -> List<Text> {
   found.faults.map(fault => {
     "{fault.node} ({fault.silent.map(each => "{each.name} {each.cost}").join(", ")})"
   })
-}
-
-fn sum_of(found: Diagnosis) -> Text {
-  "{found.cost} = {found.cost_of_faults} + {found.cost_of_doubts} + {found.cost_of_silence}"
 }
 
 test "silence moves the blame down the tree, for one diagnosis only" {

@@ -1,0 +1,126 @@
+import faultfinder {
+  Citation, Contradiction, Diagnosis, Report, ReportError, Silence, SilentCustomer, Tie,
+  certain_outage, certainly_working, found_broken, outage, working,
+}
+import sim
+import tasks
+import ./feeder { feeder, sum_of }
+
+// Each fault, with the reports that it explains.
+fn faults_of(found: Diagnosis) -> List<Text> {
+  found.faults.map(fault => "{fault.node} {fault.explains.map(report => report.index)}")
+}
+
+fn is_clear(found: Diagnosis) -> Bool { found.doubted.is_empty() and found.ties.is_empty() }
+
+test "a node that was found broken costs nothing, for one diagnosis only" {
+  tree = feeder()
+  calls: List<Report> = [outage("Ada", 50), outage("Cleo", 50)]
+  found = tree.diagnose(calls + [found_broken("east")])
+  expect faults_of(found) == ["east [0, 2]", "west [1]"]
+  expect sum_of(found) == "20 = 20 + 0 + 0" and is_clear(found)
+
+  later = tree.diagnose(calls + [certain_outage("east")])
+  expect faults_of(later) == ["feeder [0, 1, 2]"]
+  expect sum_of(later) == "30 = 30 + 0 + 0" and is_clear(later)
+}
+
+test "the silent customers beneath a found node are charged and listed" {
+  found = feeder().diagnose_with_silence([found_broken("north")], Silence { usual_cost: 4 })
+  expect faults_of(found) == ["north [0]"]
+  expect found.faults[0].silent
+    == ["Eve", "Fay", "Gus"].map(name => SilentCustomer { name, cost: 4 })
+  expect sum_of(found) == "12 = 0 + 0 + 12" and is_clear(found)
+}
+
+test "a finding outweighs a working report, and lets no other node off" {
+  found = feeder().diagnose([found_broken("east"), working("Ben", 100), outage("Cleo", 10)])
+  expect faults_of(found) == ["east [0]"] and found.affected() == ["Ada", "Ben"]
+  expect found.doubted == [Citation { index: 1, node: "Ben" }, Citation { index: 2, node: "Cleo" }]
+  expect sum_of(found) == "110 = 0 + 110 + 0" and found.ties == []
+}
+
+test "two crews who find one customer broken are both cited, and end their silence" {
+  reports = [found_broken("Gus"), found_broken("Gus")]
+  found = feeder().diagnose_with_silence(reports, Silence { usual_cost: 4 })
+  expect faults_of(found) == ["Gus [0, 1]"] and found.faults[0].silent == []
+  expect sum_of(found) == "0 = 0 + 0 + 0" and is_clear(found)
+}
+
+test "found nodes come in the order of the nodes" {
+  found = feeder().diagnose([found_broken("west"), found_broken("east")])
+  expect faults_of(found) == ["east [1]", "west [0]"]
+  expect sum_of(found) == "0 = 0 + 0 + 0" and is_clear(found)
+}
+
+test "another branch can still have a tie" {
+  found = feeder().diagnose([found_broken("east"), outage("Cleo", 20)])
+  expect faults_of(found) == ["east [0]"]
+  expect found.doubted == [Citation { index: 1, node: "Cleo" }]
+  expect sum_of(found) == "20 = 0 + 20 + 0"
+  expect found.ties == [Tie { alternatives: ["west"], maybe_affected: ["Cleo", "Dev"] }]
+}
+
+test "a finding contradicts a certain working report at it or beneath it, but not above" {
+  node = each("Ada", "east")
+  pair = Contradiction {
+    outage: Citation { index: 0, node: "east" },
+    working: Citation { index: 1, node },
+  }
+
+  expect feeder()
+    .diagnose([found_broken("east"), certainly_working(node)]) fails ReportError.contradictory([
+      pair,
+    ])
+
+  found = feeder().diagnose([found_broken("east"), certainly_working("feeder")])
+  expect faults_of(found) == ["east [0]"]
+  expect sum_of(found) == "0 = 0 + 0 + 0" and is_clear(found)
+}
+
+test "a finding about an unknown node is refused" {
+  expect feeder()
+    .diagnose([outage("Ada", 50), found_broken("south")]) fails ReportError.unknown_node(Citation {
+      index: 1,
+      node: "south",
+    })
+}
+
+test "a record can't say that a node was found broken, and also be working or open to doubt" {
+  sim.allow_panics(1)
+  report = each(certainly_working("east"), working("east", 5), outage("east", 5), outage("east", 0))
+  expect tasks.isolated(() => Report { ..report, is_found_broken: true }) fails tasks.StopReport {
+    reason: :panic,
+    ..,
+  }
+}
+
+// No suspected fault lies beneath another, so in these the higher one cites the crew's report.
+
+test "a found node gives way to a node above it that's found broken or certainly out" {
+  both = feeder().diagnose([found_broken("east"), found_broken("feeder")])
+  expect faults_of(both) == ["feeder [0, 1]"]
+  expect sum_of(both) == "0 = 0 + 0 + 0" and is_clear(both)
+
+  out = feeder().diagnose([found_broken("east"), certain_outage("feeder")])
+  expect faults_of(out) == ["feeder [0, 1]"]
+  expect sum_of(out) == "30 = 30 + 0 + 0" and is_clear(out)
+}
+
+test "a found node gives way to a cheaper fault above it" {
+  found = feeder().diagnose([found_broken("east"), outage("Cleo", 50), outage("Eve", 50)])
+  expect faults_of(found) == ["feeder [0, 1, 2]"]
+  expect sum_of(found) == "30 = 30 + 0 + 0" and is_clear(found)
+}
+
+test "a found node doesn't give way to a fault above it that only ties" {
+  found = feeder().diagnose([found_broken("east"), outage("Cleo", 50), outage("Eve", 10)])
+  expect faults_of(found) == ["east [0]", "west [1]"] and sum_of(found) == "30 = 20 + 10 + 0"
+  expect found.ties == [
+    Tie {
+      alternatives: ["feeder"],
+      faults: ["east", "west"],
+      maybe_affected: ["Eve", "Fay", "Gus"],
+    },
+  ]
+}
