@@ -2,7 +2,7 @@
 // spec's words, and shares no code with the package.
 import faultfinder {
   Citation, Contradiction, Cost, Diagnosis, Exception, Fault, Node, Report, ReportError, Silence,
-  SilentCustomer, SupplyTree, Tie,
+  SilentCustomer, SupplyTree, Tie, certain_outage, found_broken,
 }
 import random
 
@@ -55,6 +55,21 @@ fn World.with_silence(self, seed: u64, costs: [Cost]) -> World {
   World { ..self, silence: Silence { usual_cost: costs[rng.below(costs.size)], exceptions } }
 }
 
+// The same world, with one to three reports that a node was found broken, anywhere in the list.
+fn World.with_findings(self, seed: u64) -> World {
+  var rng = random.new(seed +% (1 << 32)), reports = @reports
+  for _ in 0..=rng.below(3) {
+    finding = found_broken(@nodes[rng.below(@nodes.size)].name)
+    reports.insert(rng.below(reports.size + 1), finding)
+  }
+
+  World { ..self, reports }
+}
+
+fn World.is_found_broken(self, name: Str) -> Bool {
+  @reports.any(report => report.is_found_broken and report.node == name)
+}
+
 fn World.node(self, name: Str) -> Node {
   @nodes.first_where(node => node.name == name) else panic("every name is in the world")
 }
@@ -86,7 +101,10 @@ fn World.doubted(self, faults: [Text]) -> List<Citation> {
 
 fn World.cost_of_faults(self, faults: [Text]) -> i128 {
   var total: i128 = 0
-  for fault in faults { total += @node(fault).failure_cost }
+  for fault in faults {
+    if not @is_found_broken(fault) { total += @node(fault).failure_cost }
+  }
+
   total
 }
 
@@ -191,6 +209,14 @@ fn check(world: World) {
   expect silent.map(each => each.name).sorted() == world.silent(faults).sorted()
   expect silent.sum(each => i128(each.cost)) == found.cost_of_silence
 
+  // A finding is never doubted, and its node is a fault unless it's always beneath another.
+  for report in world.reports_where(report => report.is_found_broken) {
+    expect not found.doubted.has(report)
+    expect faults.has(report.node) == cheapest.any(other => {
+      not world.is_out(other.filter(fault => fault != report.node), report.node)
+    })
+  }
+
   check_ties(world, found, cheapest.filter(other => not world.is_nested(other)))
 }
 
@@ -279,4 +305,39 @@ test "agrees with trying every set of faults, with silence costs of every size" 
 
 test "agrees with the model, with generated silence costs" (seed: u64, costs: [Cost; 3]) {
   check_with_silence(seed, costs)
+}
+
+fn check_with_findings(seed: u64, costs: [Cost]) {
+  world = random_world(seed, costs).with_findings(seed)
+  check(world)
+  check(world.with_silence(seed, costs))
+}
+
+test "agrees with trying every set of faults, with nodes found broken" {
+  set_time_limit(120s)
+  for seed in 0..1_500 { check_with_findings(u64(seed), small_costs) }
+}
+
+test "agrees with the model, with findings and generated costs" (seed: u64, costs: [Cost; 3]) {
+  check_with_findings(seed, costs)
+}
+
+test "a finding is a certain outage on a tree where its node costs nothing" (seed: u64) {
+  world = random_world(seed, small_costs).with_findings(seed).with_silence(seed, small_costs)
+  rebuilt = World {
+    ..world,
+    nodes: world.nodes.map(node => {
+      if world.is_found_broken(node.name) { Node { ..node, failure_cost: 0 } } else { node }
+    }),
+    reports: world.reports.map(report => {
+      if report.is_found_broken { certain_outage(report.node) } else { report }
+    }),
+  }
+
+  expected = diagnose(rebuilt) catch ReportError(refusal) {
+    expect diagnose(world) fails ReportError(same) and same == refusal
+    return
+  }
+
+  expect diagnose(world) == expected
 }
