@@ -1,7 +1,7 @@
 // Runs trees of a million nodes, in the shapes that would overflow a stack or take quadratic time.
 import faultfinder {
   Node, Report, Silence, SupplyTree, certain_outage, certainly_working, customer, equipment,
-  exception, outage, source,
+  exception, found_broken, outage, source,
 }
 
 const half = 500_000
@@ -90,11 +90,25 @@ fn one_far_exception_reaches_every_home(tree: SupplyTree) {
   confirm(found.cost_of_silence == 7 * half, "every home pays the exception's cost")
 }
 
+fn every_home_is_found_broken(tree: SupplyTree) {
+  found = tree.diagnose(List.filled_by(half, n => found_broken("home {n}")))
+  confirm(found.cost == 0 and found.faults.size == half, "every home is a fault, at no cost")
+  confirm(found.doubted.is_empty() and found.ties.is_empty(), "nothing is doubted or tied")
+}
+
+fn every_node_is_found_broken(tree: SupplyTree) {
+  found = tree.diagnose(tree.nodes.map(node => found_broken(node.name)))
+  confirm(found.cost == 0 and found.suspects() == ["pole 0"], "the source is the fault, at no cost")
+  confirm(found.faults[0].explains.size == 2 * half, "it cites every report")
+}
+
 fn main() {
   tree = broom()
   every_pole_ties_with_every_home(tree)
   every_pole_contradicts_every_home(tree)
   one_far_exception_reaches_every_home(tree)
+  every_home_is_found_broken(tree)
+  every_node_is_found_broken(tree)
   few_calls_locate_feeders()
   a_chain_is_silent()
 }
