@@ -11,6 +11,7 @@ part terms
 part proofs/building
 part proofs/numbering
 part proofs/silence
+part proofs/found_broken
 part proofs/gathering
 part proofs/alternatives
 part proofs/ties
@@ -312,9 +313,10 @@ pub fn SupplyTree.diagnose_with_silence(self, reports: [Report], silence: Silenc
       and result.cost == @cost(reports, silence, result.suspects())
   }
 
-  // Each part of the cost is true, and they add up to it.
+  // Each part of the cost is true, and they add up to it. Of the faults, just those that were found
+  // broken are let off.
   claim if succeeds {
-    result.cost_of_faults == @cost_of_faults(result.suspects())
+    result.cost_of_faults == @cost_of_faults(reports, result.suspects())
       and result.cost_of_doubts == @cost_of_doubts(reports, result.suspects())
       and result.cost_of_silence == @cost_of_silence(reports, silence, result.suspects())
       and result.cost == result.cost_of_faults + result.cost_of_doubts + result.cost_of_silence
@@ -362,6 +364,27 @@ pub fn SupplyTree.diagnose_with_silence(self, reports: [Report], silence: Silenc
       report.is_working
         or cites(result.doubted, index)
           != any fault in result.faults { cites(fault.explains, index) }
+    }
+  }
+
+  // What a crew found is never doubted, and a fault at the node or above it cites the report.
+  claim if succeeds {
+    every index, report in reports {
+      if report.is_found_broken {
+        not cites(result.doubted, index) and any fault in result.faults {
+          @supplies(fault.node, report.node) and cites(fault.explains, index)
+        }
+      }
+    }
+  }
+
+  // A node that was found broken is left off the list only if every cheapest explanation has a
+  // fault above it.
+  claim if succeeds {
+    every other: List<Text> {
+      if @is_cheapest(reports, silence, other) {
+        @keeps_findings(reports, result.suspects(), other)
+      }
     }
   }
 
@@ -450,6 +473,8 @@ pub fn SupplyTree.diagnose_with_silence(self, reports: [Report], silence: Silenc
   proof silent_are_listed_once(self, reports, silence, found.faults)
   proof lists_add_up(self, reports, silence, found.faults)
   proof no_outage_is_lost(self, reports, found)
+  proof findings_are_cited(self, reports, found)
+  proof findings_are_kept(self, reports, silence, found.suspects())
   proof flat_lists_agree(self, reports, silence, found)
   proof flat_lists_have_no_repeats(self, reports, silence, found)
   found
@@ -473,8 +498,14 @@ fn SupplyTree.locate(self, reports: [Report]) -> List<Evidence> fails ReportErro
 
 // Marks the position of each node that was found broken.
 fn SupplyTree.mark_found_broken(self, reports: [Report], evidence: [Evidence]) -> List<Bool> {
+  proved require @locates(reports, evidence)
+  claim never panics
+  claim @marks_found(reports, result)
+
   var is_marked = List.filled(@nodes.size, false)
   for index, report in reports {
+    invariant @marks_found(reports[..index], is_marked)
+
     if report.is_found_broken { is_marked[evidence[index].node] = true }
   }
 

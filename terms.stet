@@ -128,8 +128,18 @@ spec fn SupplyTree.silence_cost(self, silence: Silence, name: Str) -> Cost {
   @silence_cost(silence, parent)
 }
 
-spec fn SupplyTree.cost_of_faults(self, faults: [Text]) -> Int {
-  @nodes.sum(node => if faults.has(node.name) { node.failure_cost } else { 0 })
+spec fn was_found_broken(reports: [Report], name: Str) -> Bool {
+  any report in reports { report.is_found_broken and report.node == name }
+}
+
+spec fn SupplyTree.cost_of_faults(self, reports: [Report], faults: [Text]) -> Int {
+  @nodes.sum(node => {
+    if faults.has(node.name) and not was_found_broken(reports, node.name) {
+      node.failure_cost
+    } else {
+      0
+    }
+  })
 }
 
 spec fn SupplyTree.cost_of_doubts(self, reports: [Report], faults: [Text]) -> Int {
@@ -154,7 +164,7 @@ spec fn SupplyTree.cost_of_silence(
 }
 
 spec fn SupplyTree.cost(self, reports: [Report], silence: Silence, faults: [Text]) -> Int {
-  @cost_of_faults(faults)
+  @cost_of_faults(reports, faults)
     + @cost_of_doubts(reports, faults)
     + @cost_of_silence(reports, silence, faults)
 }
@@ -212,6 +222,15 @@ spec fn SupplyTree.lists_outages(self, reports: [Report], fault: Fault) -> Bool 
 // Whether a name is one of `names`, and no other of them is above it.
 spec fn SupplyTree.is_highest(self, names: [Text], name: Text) -> Bool {
   names.has(name) and every upper in names { upper == name or not @supplies(upper, name) }
+}
+
+// Whether `faults` have each node that was found broken, unless `other` has a fault above it.
+spec fn SupplyTree.keeps_findings(self, reports: [Report], faults: [Text], other: [Text]) -> Bool {
+  every report in reports {
+    if report.is_found_broken and not faults.has(report.node) {
+      any upper in other { upper != report.node and @supplies(upper, report.node) }
+    }
+  }
 }
 
 // The explanation that has a fault at `name`, in place of any that are beneath it.

@@ -118,10 +118,16 @@ pub spec fn Problem.allows(self, failed: [Bool]) -> Bool {
   }
 }
 
+pub spec fn Problem.failure_at(self, node: Int) -> Int {
+  claim 0 <= result <= Int.max_value()
+
+  if @is_found_broken.get(node) == true { 0 } else { @links.get(node)?.failure_cost else 0 }
+}
+
 pub spec fn Problem.failure_cost(self, failed: [Bool], node: Int) -> Int {
   claim result >= 0
 
-  if failed.get(node) == true and @links.get(node) is some(link) { link.failure_cost } else { 0 }
+  if failed.get(node) == true { @failure_at(node) } else { 0 }
 }
 
 pub spec fn Problem.doubt_cost(self, failed: [Bool], report: Evidence) -> Int {

@@ -23,6 +23,7 @@ spec fn SupplyTree.poses(self, reports: [Report], silence: Silence, problem: Pro
   problem.links == @links
     and @locates(reports, problem.reports)
     and @charges(reports, silence, problem.silence_costs)
+    and @marks_found(reports, problem.is_found_broken)
 }
 
 proof fn supplies_agrees(tree: SupplyTree, problem: Problem, upper: Str, lower: Str) {
@@ -135,13 +136,24 @@ proof fn sums_agree(tree: SupplyTree, by_node: fn(Node) -> Int, by_position: fn(
   prove tree.nodes.map(by_node) == positions.map(by_position)
 }
 
-proof fn failure_costs_agree(tree: SupplyTree, problem: Problem, faults: [Text], failed: [Bool]) {
+proof fn failure_costs_agree(
+  tree: SupplyTree,
+  reports: [Report],
+  problem: Problem,
+  faults: [Text],
+  failed: [Bool],
+) {
   require problem.links == tree.links, tree.marks(faults, failed)
-  claim tree.cost_of_faults(faults) == problem.cost_of_faults(failed)
+  require tree.marks_found(reports, problem.is_found_broken)
+  claim tree.cost_of_faults(reports, faults) == problem.cost_of_faults(failed)
 
   sums_agree(
     tree,
-    node => if faults.has(node.name) { node.failure_cost } else { 0 },
+    node => if faults.has(node.name) and not was_found_broken(reports, node.name) {
+      node.failure_cost
+    } else {
+      0
+    },
     node => problem.failure_cost(failed, node),
   )
 }
@@ -162,12 +174,12 @@ proof fn costs_agree(
   }
 
   claim tree.allows(reports, faults) == problem.allows(failed)
-  claim tree.cost_of_faults(faults) == problem.cost_of_faults(failed)
+  claim tree.cost_of_faults(reports, faults) == problem.cost_of_faults(failed)
   claim tree.cost_of_doubts(reports, faults) == problem.cost_of_doubts(failed)
   claim tree.cost_of_silence(reports, silence, faults) == problem.cost_of_silence(failed)
   claim tree.cost(reports, silence, faults) == problem.cost(failed)
 
-  failure_costs_agree(tree, problem, faults, failed)
+  failure_costs_agree(tree, reports, problem, faults, failed)
   silence_sums_agree(tree, reports, silence, problem, faults, failed)
 }
 

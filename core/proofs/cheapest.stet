@@ -51,7 +51,7 @@ spec fn must_work(problem: Problem, node: Int) -> Bool {
 }
 
 spec fn cost_if_failed(problem: Problem, node: Int, branch: Costs) -> Int {
-  branch.if_out + (problem.links.get(node)?.failure_cost else 0)
+  branch.if_out + problem.failure_at(node)
 }
 
 spec fn choice_for(problem: Problem, node: Int, branch: Costs) -> Choice {
