@@ -580,11 +580,7 @@ fn SupplyTree.keep_silent(self, take costs: List<Cost?>, evidence: [Evidence]) -
     if not node.is_customer { costs[@position_of_row[row]] = none }
   }
 
-  for report in evidence {
-    invariant costs.size == @nodes.size
-
-    costs[report.node] = none
-  }
+  for report in evidence { costs[report.node] = none }
 
   costs
 }
