@@ -5,7 +5,7 @@ that's beneath it, only a few customers call, and some of them are mistaken.
 
 You give a cost for believing that each node has failed, and a cost for doubting each report. It
 returns the cheapest explanation, and says what the reports can't tell apart. It can also count the
-silence of customers who haven't called.
+silence of customers who haven't called, and take a crew's word that a node is broken.
 
 ## Using it
 Add this folder to your program with `stet add DIR local/faultfinder`.
@@ -41,12 +41,12 @@ your own table. They can be in any order, under any number of sources. `SupplyTr
 with a `TreeError` for a repeated name, an unknown parent or a loop. Build it once, and diagnose as
 often as you like.
 
-**A report** is `outage(node, cost)`, `working(node, cost)`, `certain_outage(node)` or
-`certainly_working(node)`, about any node. In a `Report` record made from your own table,
-`doubt_cost` is `:amount(cost)` or `:certain`. An outage says that the node has no supply, because
-it or a node above it has failed. `tree.diagnose(reports)` fails with a `ReportError` if a node is
-unknown, or if certain reports contradict each other. Reports are named by their index in your list,
-from 0.
+**A report** is `outage(node, cost)`, `working(node, cost)`, `certain_outage(node)`,
+`certainly_working(node)` or `found_broken(node)`, about any node. In a `Report` record made from
+your own table, `doubt_cost` is `:amount(cost)` or `:certain`. An outage says that the node has no
+supply, because it or a node above it has failed. `tree.diagnose(reports)` fails with a
+`ReportError` if a node is unknown, or if certain reports contradict each other. Reports are named
+by their index in your list, from 0.
 
 **The diagnosis** has:
 
@@ -125,6 +125,44 @@ doesn't matter. They're checked before the reports. The call fails with a `Silen
 first one that's about an unknown node (`:unknown_exception`) or a node that an earlier one names
 (`:repeated_exception`), with its node and its index from 0.
 
+## When a crew finds a node broken
+`certain_outage(node)` says only that the node has no supply. The fault may be above it, and blaming
+the node still costs its failure cost. `found_broken(node)` says that the node itself has failed, so
+its failure cost counts as 0, in that diagnosis only. No other node is let off.
+
+```stet
+import local/faultfinder {
+  SupplyTree, certain_outage, customer, equipment, found_broken, outage, source,
+}
+
+fn main() {
+  tree = SupplyTree([
+    source("feeder", 30),
+    equipment("east", "feeder", 20),
+    equipment("west", "feeder", 20),
+    customer("Ada", "east", 25),
+    customer("Cleo", "west", 25),
+  ])
+
+  calls = [outage("Ada", 50), outage("Cleo", 50)]
+  out = tree.diagnose(calls + [certain_outage("east")])
+  Console.print("{out.suspects().join(", ")} at {out.cost}")  // feeder at 30
+
+  broken = tree.diagnose(calls + [found_broken("east")])
+  Console.print("{broken.suspects().join(", ")} at {broken.cost}")  // east, west at 20
+}
+```
+
+In every other way it's a certain outage, with or without silence costs. It's never doubted, it ends
+that customer's silence, and it contradicts a certain working report at or beneath the node. In a
+`Report` record, it's a certain outage with `is_found_broken: true`. Other reports can leave that
+field out.
+
+**The node is a suspected fault, unless it's beneath another.** No fault is ever listed beneath
+another, and a node above it is still blamed if that one was found broken too, is certainly out, or
+explains the reports for less. The higher fault then cites the crew's report in `explains`. So for a
+full list of repairs, take `suspects()` and the nodes that your crews found.
+
 ## What's proved
 These hold for every list of nodes, every list of reports and all silence costs. They're claims on
 the calls that you make, in faultfinder.stet, and are about your own names, costs and reports.
@@ -144,6 +182,10 @@ terms.stet defines their terms.
   can't both be true, no pair is repeated, and every contradicted report is in a pair.
 - No certain report is overruled. With silence counted, no other explanation that honors them costs
   less. The cost and its three parts are the explanation's real ones, and the parts add up to it.
+- The cost of the faults leaves out just the nodes that were found broken.
+- A report that a node was found broken is never doubted, and a fault at the node or above it cites
+  it. The node is a suspect, unless every cheapest explanation has a fault above it. In the rest of
+  this list, such a report counts as a certain outage.
 - Each fault lists just the silent customers at it or beneath it, each at the cost of the nearest
   exception, or else the usual one. So every silent customer who's cut off is listed exactly once,
   and nobody else is. The listed costs add up to `cost_of_silence`.
@@ -168,21 +210,26 @@ terms.stet defines their terms.
 
 All three calls always end, and never panic, so no sum overflows however large the costs are.
 
-The proofs start from `Node`, `Report` and `Silence` records, whose costs can't be negative, and
-stop at the `Diagnosis` or the error. They assume that memory doesn't run out, and that Stet's
-standard library keeps its claims.
+The proofs start from `Node`, `Report` and `Silence` records, whose costs can't be negative and
+whose findings are always certain outages, and stop at the `Diagnosis` or the error. They assume
+that memory doesn't run out, and that Stet's standard library keeps its claims.
 
 ## What's only tested
-- That `source`, `customer`, `outage`, `exception` and the like make the records that they should.
+- That `source`, `customer`, `outage`, `found_broken`, `exception` and the like make the records
+  that they should.
 - That a cost that may be missing, such as an unchecked `Cost.of(n)`, doesn't compile in a report.
 - The wording of errors.
 - The order of `affected()` and `alternatives()`.
 - That reordering the exceptions leaves the whole diagnosis the same.
+- That finding a node broken gives the very same diagnosis or refusal as a certain outage would, on
+  a tree where that node costs 0.
 - Speed, on deep and wide trees of a million nodes.
 
 As a check on the claims themselves, whole diagnoses are compared with a model that tries every set
-of faults, on thousands of small trees with and without silence, and with costs of every size.
+of faults, on thousands of small trees with and without silence and nodes found broken, and with
+costs of every size.
 
 ## What's checked at run time
 A cost that's negative panics where you make the node, the report, the exception or the `Silence`,
-before any call.
+before any call. So does a `Report` record that has `is_found_broken: true` but isn't a certain
+outage.
