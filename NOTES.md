@@ -24,7 +24,8 @@
 8. Silence is never a report. It's never listed as doubted, never makes a contradiction, and never
    overrules a certain report, however much it costs.
 9. I'm never charged the failure cost of a node that was found broken, and no other node's failure
-   cost is let off. That lasts for one diagnosis. In every other way, the report is a certain outage.
+   cost is let off. That lasts for one diagnosis. In every other way, the report is a certain
+   outage.
 10. A node that was found broken is a suspected fault, unless every cheapest explanation has a fault
     above it. Either way, a fault cites its report.
 
