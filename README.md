@@ -168,6 +168,11 @@ These hold for every list of nodes, every list of reports and all silence costs.
 the calls that you make, in faultfinder.stet, and are about your own names, costs and reports.
 terms.stet defines their terms.
 
+An *explanation* is any set of failed nodes. It *overrules* a working report about a node that it
+cuts off, and an outage report about a node that it doesn't. A *cheapest* one overrules no certain
+report, and no other such explanation costs less, with silence counted. A report that a node was
+found broken counts as a certain outage throughout.
+
 **`SupplyTree(nodes)`**
 - It's refused just if a name is repeated, a parent is unknown or the supply runs in a loop, and the
   reason that it gives is true. A loop's nodes are named once each.
@@ -180,12 +185,12 @@ terms.stet defines their terms.
   other so that no explanation honors them all.
 - If any report's node is unknown, the first such report is named. Otherwise each pair that's named
   can't both be true, no pair is repeated, and every contradicted report is in a pair.
-- No certain report is overruled. With silence counted, no other explanation that honors them costs
-  less. The cost and its three parts are the explanation's real ones, and the parts add up to it.
-- The cost of the faults leaves out just the nodes that were found broken.
+- The suspects are a cheapest explanation, so no certain report is overruled. The cost and its three
+  parts are that explanation's real ones, and the parts add up to the cost.
+- You pay the failure cost of every suspect, except those that were found broken.
 - A report that a node was found broken is never doubted, and a fault at the node or above it cites
-  it. The node is a suspect, unless every cheapest explanation has a fault above it. In the rest of
-  this list, such a report counts as a certain outage.
+  it. The node is a suspect, unless every cheapest explanation has a fault above it. Then it still
+  needs repair, but isn't in `suspects()`.
 - Each fault lists just the silent customers at it or beneath it, each at the cost of the nearest
   exception, or else the usual one. So every silent customer who's cut off is listed exactly once,
   and nobody else is. The listed costs add up to `cost_of_silence`.
@@ -193,13 +198,15 @@ terms.stet defines their terms.
 - Each fault lists just the customers and the outage reports at it or beneath it. The doubted
   reports are just those that the faults overrule. So every outage report is either explained or
   doubted, and never both.
-- The alternatives are just the working nodes that it would cost the same to blame, in place of the
-  faults beneath them. No cheapest explanation blames a node that's neither a suspect nor an
-  alternative, unless it's beneath one of that explanation's own faults.
-- Whatever the answer cuts off is cut off in every cheapest explanation, and a fault with no
+- A node is an alternative just if no suspect cuts it off, and blaming it in place of the suspects
+  beneath it gives another cheapest explanation.
+- No equally good fault is missed. In any cheapest explanation, each fault that isn't beneath
+  another is one of your suspects or alternatives.
+- Whatever the suspects cut off is cut off in every cheapest explanation, and a suspect with no
   alternative above it is a fault in all of them.
-- Every alternative is in a tie. Each tie is the branch of one highest alternative, and lists just
-  that branch's alternatives, its faults and its customers who aren't cut off.
+- Every alternative is in a tie. A tie is the branch that starts at an alternative with no other
+  above it. It lists just that branch's alternatives, its suspects and its customers who aren't cut
+  off.
 - The faults, the doubted reports, the ties and the lists inside them have no repeats, and come in
   the order that's described above.
 - `affected()` has just the customers who are cut off, and `alternatives()` just the alternatives,
