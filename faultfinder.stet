@@ -216,6 +216,7 @@ pub data Fault {
   customers: List<Text> = [],         // The customers that it cuts off, whether or not they called.
   explains: List<Citation> = [],      // The outage reports at it or beneath it.
   silent: List<SilentCustomer> = [],  // Those of its customers whom no report names.
+  found_broken: List<Text> = [],      // The nodes at it or beneath it that were found broken.
 }
 
 // A silent customer who's cut off, and what their silence cost.
@@ -237,6 +238,13 @@ pub fn Diagnosis.suspects(self) -> List<Text> {
   claim never panics
 
   @faults.map(fault => fault.node)
+}
+
+// The nodes to repair, fault by fault: its own node, and then the others that were found broken.
+pub fn Diagnosis.repairs(self) -> List<Text> {
+  claim never panics
+
+  @faults.flat_map(fault => [fault.node] + fault.found_broken.filter(name => name != fault.node))
 }
 
 // The customers who are probably affected, fault by fault.

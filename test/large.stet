@@ -102,6 +102,24 @@ fn every_node_is_found_broken(tree: SupplyTree) {
   confirm(found.faults[0].explains.size == 2 * half, "it cites every report")
 }
 
+// The chain is listed from its far end up, so the source is the last break, but the first repair.
+fn a_chain_is_found_broken() {
+  var nodes = List<Node>()
+  for n in reverse 1..2 * half { nodes.push(equipment("pole {n}", "pole {n - 1}", 5)) }
+  nodes.push(source("pole 0", 5))
+  names = nodes.map(node => node.name)
+  found = SupplyTree(nodes).diagnose(names.map(name => found_broken(name)))
+  confirm(found.cost == 0 and found.suspects() == ["pole 0"], "the source is the fault, at no cost")
+  confirm(found.doubted.is_empty() and found.ties.is_empty(), "nothing is doubted or tied")
+  confirm(found.faults[0].found_broken == names, "it lists every node, with itself last")
+
+  repairs = found.repairs()
+  confirm(
+    repairs[0] == "pole 0" and repairs[1..] == names[..names.size - 1],
+    "the repairs are the source, and then the rest from the far end up",
+  )
+}
+
 fn main() {
   tree = broom()
   every_pole_ties_with_every_home(tree)
@@ -111,4 +129,5 @@ fn main() {
   every_node_is_found_broken(tree)
   few_calls_locate_feeders()
   a_chain_is_silent()
+  a_chain_is_found_broken()
 }

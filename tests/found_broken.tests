@@ -113,6 +113,21 @@ test "a found node gives way to a cheaper fault above it" {
   expect sum_of(found) == "30 = 30 + 0 + 0" and is_clear(found)
 }
 
+test "a break beneath a suspected fault is listed, and is among the repairs" {
+  found = feeder().diagnose([found_broken("Ada"), outage("Ben", 50)])
+  expect faults_of(found) == ["east [0, 1]"] and found.faults[0].found_broken == ["Ada"]
+  expect found.repairs() == ["east", "Ada"]
+  expect sum_of(found) == "20 = 20 + 0 + 0" and is_clear(found)
+}
+
+test "a fault lists each break once, in the order of the nodes, and is repaired just once itself" {
+  found = feeder().diagnose(["Gus", "feeder", "east", "Gus"].map(name => found_broken(name)))
+  expect faults_of(found) == ["feeder [0, 1, 2, 3]"]
+  expect found.faults[0].found_broken == ["feeder", "east", "Gus"]
+  expect found.repairs() == ["feeder", "east", "Gus"]
+  expect sum_of(found) == "0 = 0 + 0 + 0" and is_clear(found)
+}
+
 test "a found node doesn't give way to a fault above it that only ties" {
   found = feeder().diagnose([found_broken("east"), outage("Cleo", 50), outage("Eve", 10)])
   expect faults_of(found) == ["east [0]", "west [1]"] and sum_of(found) == "30 = 20 + 10 + 0"
