@@ -386,8 +386,23 @@ pub fn SupplyTree.diagnose_with_silence(self, reports: [Report], silence: Silenc
     }
   }
 
-  // A node that was found broken is left off the list only if every cheapest explanation has a
-  // fault above it.
+  // Each fault lists just the nodes at it or beneath it that were found broken.
+  claim if succeeds {
+    every fault in result.faults {
+      fault.found_broken == @breaks_under(reports, fault.node, @nodes)
+    }
+  }
+
+  // No break is left unrepaired, and no crew is sent twice or for nothing.
+  claim if succeeds {
+    names_once(@nodes, result.repairs()) and every node in @nodes {
+      result.repairs().has(node.name)
+        == (result.suspects().has(node.name) or was_found_broken(reports, node.name))
+    }
+  }
+
+  // A node that was found broken isn't a suspect only if every cheapest explanation has a fault
+  // above it.
   claim if succeeds {
     every other: List<Text> {
       if @is_cheapest(reports, silence, other) {

@@ -210,6 +210,11 @@ spec fn SupplyTree.lists_silent(self, reports: [Report], silence: Silence, fault
     and every each in fault.silent { each.cost == @silence_cost(silence, each.name) }
 }
 
+// The nodes among `nodes` that were found broken, and are at a fault or beneath it.
+spec fn SupplyTree.breaks_under(self, reports: [Report], fault: Str, nodes: [Node]) -> [Text] {
+  names_where(nodes, node => was_found_broken(reports, node.name) and @supplies(fault, node.name))
+}
+
 // Whether a fault lists just the outage reports at it or beneath it.
 spec fn SupplyTree.lists_outages(self, reports: [Report], fault: Fault) -> Bool {
   cites_just(

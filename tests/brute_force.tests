@@ -167,6 +167,9 @@ fn World.describe(self, fault: Str) -> Fault {
     customers: customers.map(node => node.name),
     explains: @reports_where(report => not report.is_working and @supplies(fault, report.node)),
     silent: @silent([fault]).map(name => SilentCustomer { name, cost: @silence_cost(name) }),
+    found_broken: @nodes
+      .map(node => node.name)
+      .filter(name => @is_found_broken(name) and @supplies(fault, name)),
   }
 }
 
@@ -217,7 +220,22 @@ fn check(world: World) {
     })
   }
 
+  check_repairs(world, found)
   check_ties(world, found, cheapest.filter(other => not world.is_nested(other)))
+}
+
+fn check_repairs(world: World, found: Diagnosis) {
+  names = world.nodes.map(node => node.name)
+  faults = found.suspects()
+
+  // No break is left unrepaired, and no crew is sent twice or for nothing.
+  broken = names.filter(name => faults.has(name) or world.is_found_broken(name))
+  expect found.repairs().sorted() == broken.sorted()
+
+  // Each fault comes before the breaks beneath it.
+  expect found.repairs() == faults.flat_map(fault => {
+    [fault] + broken.filter(name => name != fault and world.supplies(fault, name))
+  })
 }
 
 fn check_ties(world: World, found: Diagnosis, cheapest: [List<Text>]) {
