@@ -1,13 +1,7 @@
 # Notes
 
 ## Open questions
-- **Should a node that was found broken be listed when it's beneath another fault?** The ticket asks
-  for every such node among the faults, but rule 4 forbids one fault beneath another, and rules 1
-  and 2 can call for the higher one. Say that east is found broken, and feeder is found broken too,
-  or is certainly out, or is cheaper to blame for the other calls. The rules are kept: the only
-  fault is feeder, and it cites east's report among those that it explains. So east still needs
-  repair, but isn't in `suspects()`. A separate list on each fault, of the nodes found broken
-  beneath it, would show it without bending a rule. Is that wanted?
+None.
 
 ## Rules that always hold
 1. With silence counted, no explanation costs less than the one I'm given. The cost I'm told is its
@@ -24,10 +18,11 @@
 8. Silence is never a report. It's never listed as doubted, never makes a contradiction, and never
    overrules a certain report, however much it costs.
 9. I'm never charged the failure cost of a node that was found broken, and no other node's failure
-   cost is let off. That lasts for one diagnosis. In every other way, the report is a certain
-   outage.
+   cost is let off. That lasts for one diagnosis. In choosing the faults and in refusing a call,
+   the report is otherwise a certain outage.
 10. A node that was found broken is a suspected fault, unless every cheapest explanation has a fault
-    above it. Either way, a fault cites its report.
+    above it. Either way, a fault cites its report and lists it as found broken.
+11. The repairs are just the suspected faults and the nodes that were found broken, once each.
 
 ## Other rules
 - Names are compared byte for byte, so "Well" and "well" are different nodes.

@@ -53,17 +53,19 @@ by their index in your list, from 0.
 | Field | What it holds |
 |-|-|
 | `cost` | The total of three parts, which are `cost_of_faults`, `cost_of_doubts` and `cost_of_silence`. |
-| `faults` | Each suspected `node`, the `customers` that it cuts off, those of them who are `silent`, and the outage reports that it `explains`. |
+| `faults` | Each suspected `node`, the `customers` that it cuts off, those of them who are `silent`, the outage reports that it `explains`, and the nodes at it or beneath it that were `found_broken`. |
 | `doubted` | The outage reports that no fault explains, and the working reports at or beneath a fault. |
 | `ties` | Each branch where the reports can't settle it: the `alternatives` that would cost the same, the suspected `faults` that they put in question, and the customers who are `maybe_affected`. |
 
-`suspects()`, `affected()` and `alternatives()` give those names as flat lists. When explanations
-tie, you get the one that cuts off the least, so look at `ties` before you send a crew. An
-alternative takes the place of whichever suspected faults are beneath it, which may be none.
+`suspects()`, `affected()` and `alternatives()` give those names as flat lists, and `repairs()` has
+both the suspects and the nodes that were found broken. When explanations tie, you get the one that
+cuts off the least, so look at `ties` before you send a crew. An alternative takes the place of
+whichever suspected faults are beneath it, which may be none.
 
 Nodes and reports are listed in the order in which you gave them. Ties come in the order of each
 branch's first node in your list, whether or not the tie names that node. `affected()` goes fault by
-fault, and `alternatives()` tie by tie.
+fault, and `alternatives()` tie by tie. `repairs()` goes fault by fault too, with the fault's own
+node first, and then the others that it lists as found broken.
 
 **Costs** are Ints from 0 up, in any unit. A negative one is a panic, so check a number from outside
 with `Cost.of(n)`. If a node fails, or a report is wrong, with a chance `p` of at most a half,
@@ -150,18 +152,23 @@ fn main() {
 
   broken = tree.diagnose(calls + [found_broken("east")])
   Console.print("{broken.suspects().join(", ")} at {broken.cost}")  // east, west at 20
+
+  beneath = tree.diagnose([found_broken("Ada"), outage("east", 50)])
+  Console.print(beneath.suspects().join(", "))  // east
+  Console.print(beneath.repairs().join(", "))   // east, Ada
 }
 ```
 
-In every other way it's a certain outage, with or without silence costs. It's never doubted, it ends
-that customer's silence, and it contradicts a certain working report at or beneath the node. In a
+It also counts as a certain outage, with or without silence costs. It's never doubted, it ends that
+customer's silence, and it contradicts a certain working report at or beneath the node. In a
 `Report` record, it's a certain outage with `is_found_broken: true`. Other reports can leave that
 field out.
 
-**The node is a suspected fault, unless it's beneath another.** No fault is ever listed beneath
-another, and a node above it is still blamed if that one was found broken too, is certainly out, or
-explains the reports for less. The higher fault then cites the crew's report in `explains`. So for a
-full list of repairs, take `suspects()` and the nodes that your crews found.
+**Send your crews by `repairs()`, which always has the node.** It's missing from `suspects()` if
+it's beneath a fault, since no fault is ever listed beneath another. A node above it is still blamed
+if that one was found broken too, is certainly out, or explains the reports for less. Whether the
+fault is the node itself or one above it, that fault lists the node in `found_broken`, and cites the
+crew's report in `explains`.
 
 ## What's proved
 These hold for every list of nodes, every list of reports and all silence costs. They're claims on
@@ -229,7 +236,7 @@ that memory doesn't run out, and that Stet's standard library keeps its claims.
 - The order of `affected()` and `alternatives()`.
 - That reordering the exceptions leaves the whole diagnosis the same.
 - That finding a node broken gives the very same diagnosis or refusal as a certain outage would, on
-  a tree where that node costs 0.
+  a tree where that node costs 0, apart from the faults' `found_broken` lists.
 - Speed, on deep and wide trees of a million nodes.
 
 As a check on the claims themselves, whole diagnoses are compared with a model that tries every set

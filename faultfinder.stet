@@ -144,8 +144,8 @@ pub fn certain_outage(node: Str) -> Report {
   Report { node, is_working: false, doubt_cost: :certain }
 }
 
-// A certain outage whose failure has been seen, so the node costs nothing to blame. It's a
-// suspected fault unless it's beneath another, which then explains this report.
+// A certain outage whose failure has been seen, so the node costs nothing to blame. It's always
+// among the repairs, and is a suspected fault unless it's beneath another.
 pub fn found_broken(node: Str) -> Report {
   Report { node, is_working: false, doubt_cost: :certain, is_found_broken: true }
 }
@@ -651,9 +651,11 @@ fn SupplyTree.faults_in(
 
     invariant every _, fault in fault_at { @lists_charged(problem, @nodes[..row], fault) }
 
-    if @nodes[row].is_customer and solution.causes[position] is some(cause) {
-      name = @nodes[row].name
-      edit fault = fault_at[cause]
+    cause = solution.causes[position] else continue
+    name = @nodes[row].name
+    edit fault = fault_at[cause]
+    if problem.is_found_broken[position] { fault.found_broken.push(name) }
+    if @nodes[row].is_customer {
       fault.customers.push(name)
       if problem.silence_costs[position] is some(cost) {
         fault.silent.push(SilentCustomer { name, cost })

@@ -357,5 +357,10 @@ test "a finding is a certain outage on a tree where its node costs nothing" (see
     return
   }
 
-  expect diagnose(world) == expected
+  // The one difference is that the faults say which nodes were found broken.
+  faults = expected.faults.map(fault => {
+    Fault { ..fault, found_broken: world.describe(fault.node).found_broken }
+  })
+
+  expect diagnose(world) == Diagnosis { ..expected, faults }
 }

@@ -95,7 +95,7 @@ test "a record can't say that a node was found broken, and also be working or op
   }
 }
 
-// No suspected fault lies beneath another, so in these the higher one cites the crew's report.
+// No suspected fault lies beneath another, so in these the higher one lists the crew's finding.
 
 test "a found node gives way to a node above it that's found broken or certainly out" {
   both = feeder().diagnose([found_broken("east"), found_broken("feeder")])
