@@ -128,14 +128,20 @@ test "a fault lists each break once, in the order of the nodes, and is repaired 
   expect sum_of(found) == "0 = 0 + 0 + 0" and is_clear(found)
 }
 
-test "a found node doesn't give way to a fault above it that only ties" {
+test "a fault above a found node that only ties doesn't replace it, or put it in question" {
   found = feeder().diagnose([found_broken("east"), outage("Cleo", 50), outage("Eve", 10)])
   expect faults_of(found) == ["east [0]", "west [1]"] and sum_of(found) == "30 = 20 + 10 + 0"
-  expect found.ties == [
-    Tie {
-      alternatives: ["feeder"],
-      faults: ["east", "west"],
-      maybe_affected: ["Eve", "Fay", "Gus"],
-    },
-  ]
+  expect found.faults[0].found_broken == ["east"] and found.faults[1].found_broken == []
+  expect found.repairs() == ["east", "west"]
+  expect found.doubted == [Citation { index: 2, node: "Eve" }]
+  expect found.ties
+    == [Tie { alternatives: ["feeder"], faults: ["west"], maybe_affected: ["Eve", "Fay", "Gus"] }]
+}
+
+test "a tie is still given if its only fault was found broken" {
+  found = feeder().diagnose([found_broken("Ada"), outage("Ben", 20)])
+  expect faults_of(found) == ["Ada [0]"] and sum_of(found) == "20 = 0 + 20 + 0"
+  expect found.faults[0].found_broken == ["Ada"] and found.repairs() == ["Ada"]
+  expect found.doubted == [Citation { index: 1, node: "Ben" }]
+  expect found.ties == [Tie { alternatives: ["east"], maybe_affected: ["Ben"] }]
 }
