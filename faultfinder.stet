@@ -415,9 +415,17 @@ pub fn SupplyTree.diagnose_with_silence(self, reports: [Report], silence: Silenc
   claim if succeeds {
     @lists_ties(
       result.suspects(),
+      @breaks(reports),
       @alternatives_to(reports, silence, result.suspects()),
       result.ties,
     ) and @are_in_order(result.ties)
+  }
+
+  // What a crew has seen is never put in question.
+  claim if succeeds {
+    every tie in result.ties {
+      every name in tie.faults + tie.alternatives { not was_found_broken(reports, name) }
+    }
   }
 
   // Any other cheapest explanation cuts off at least as much, and its highest faults are all
@@ -489,7 +497,7 @@ pub fn SupplyTree.diagnose_with_silence(self, reports: [Report], silence: Silenc
     cost_of_silence: solution.cost_of_silence,
     faults: @faults_in(solution, reports, problem),
     doubted: solution.doubted.map(index => cite(reports, index)),
-    ties: @ties_in(solution),
+    ties: @ties_in(solution, is_found_broken),
   }
 
   proof silent_lists_agree(self, reports, silence, problem, found.faults)
@@ -677,20 +685,22 @@ fn SupplyTree.faults_in(
   fault_at.values()
 }
 
-fn SupplyTree.ties_in(self, solution: Solution) -> List<Tie> {
-  proved require @is_grouped(solution)
+fn SupplyTree.ties_in(self, solution: Solution, is_found_broken: [Bool]) -> List<Tie> {
+  spec breaks = @marked(is_found_broken)
+
+  proved require @is_grouped(solution), is_found_broken.size == @nodes.size
   claim never panics
-  claim @lists_ties(@marked(solution.is_fault), @marked(solution.is_alternative), result)
+  claim @lists_ties(@marked(solution.is_fault), breaks, @marked(solution.is_alternative), result)
   claim @are_in_order(result)
 
   var tie_at = Map<Size, Tie>()
   for row, node in @nodes {
-    invariant @holds_ties(solution, @nodes[..row], tie_at)
+    invariant @holds_ties(solution, breaks, @nodes[..row], tie_at)
     invariant @begin_in_order(solution, tie_at.keys(), row)
 
     position = @position_of_row[row]
     head = solution.tie_heads[position] else continue
-    prove tie_at.has(head) or @is_tie_at(solution, @nodes[..row], head, Tie {})
+    prove tie_at.has(head) or @is_tie_at(solution, breaks, @nodes[..row], head, Tie {})
     prove tie_at.has(head) or @first_row_under(solution, head) == row
     edit tie = tie_at.get_or_insert(head, Tie {})
     if solution.is_alternative[position] { tie.alternatives.push(node.name) }
@@ -698,8 +708,8 @@ fn SupplyTree.ties_in(self, solution: Solution) -> List<Tie> {
     if node.is_customer and solution.causes[position] is none { tie.maybe_affected.push(node.name) }
   }
 
-  proof ties_agree(self, solution, tie_at)
-  proof order_agrees(self, solution, tie_at)
+  proof ties_agree(self, solution, breaks, tie_at)
+  proof order_agrees(self, solution, breaks, tie_at)
   tie_at.values()
 }
 

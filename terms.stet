@@ -132,6 +132,11 @@ spec fn was_found_broken(reports: [Report], name: Str) -> Bool {
   any report in reports { report.is_found_broken and report.node == name }
 }
 
+// The names of the nodes that were found broken.
+spec fn SupplyTree.breaks(self, reports: [Report]) -> [Text] {
+  names_where(@nodes, node => was_found_broken(reports, node.name))
+}
+
 spec fn SupplyTree.cost_of_faults(self, reports: [Report], faults: [Text]) -> Int {
   @nodes.sum(node => {
     if faults.has(node.name) and not was_found_broken(reports, node.name) {
@@ -263,18 +268,21 @@ spec fn SupplyTree.alternatives_to(
   names_where(@nodes, node => @is_alternative(reports, silence, faults, node.name))
 }
 
-// Whether a tie lists just what's at or beneath `head`.
+// Whether a tie lists just what's at or beneath `head`, apart from the faults that are in `breaks`.
 spec fn SupplyTree.is_tie_under(
   self,
   faults: [Text],
+  breaks: [Text],
   alternatives: [Text],
   head: Str,
   tie: Tie,
 ) -> Bool {
   tie.alternatives
       == names_where(@nodes, node => @supplies(head, node.name) and alternatives.has(node.name))
-    and tie.faults
-      == names_where(@nodes, node => @supplies(head, node.name) and faults.has(node.name))
+    and tie.faults == names_where(
+      @nodes,
+      node => @supplies(head, node.name) and faults.has(node.name) and not breaks.has(node.name),
+    )
     and tie.maybe_affected == names_where(
       @nodes,
       node => @supplies(head, node.name) and node.is_customer and not @is_out(faults, node.name),
@@ -282,10 +290,16 @@ spec fn SupplyTree.is_tie_under(
 }
 
 // Whether each tie is the branch of a highest alternative, and each alternative is in a tie.
-spec fn SupplyTree.lists_ties(self, faults: [Text], alternatives: [Text], ties: [Tie]) -> Bool {
+spec fn SupplyTree.lists_ties(
+  self,
+  faults: [Text],
+  breaks: [Text],
+  alternatives: [Text],
+  ties: [Tie],
+) -> Bool {
   (every tie in ties {
     any head in alternatives {
-      @is_highest(alternatives, head) and @is_tie_under(faults, alternatives, head, tie)
+      @is_highest(alternatives, head) and @is_tie_under(faults, breaks, alternatives, head, tie)
     }
   })
     and every name in alternatives {

@@ -18,11 +18,12 @@ proof fn affected_are_cut_off(tree: SupplyTree, faults: [Fault], row: Size) {
 proof fn ties_have_the_alternatives(
   tree: SupplyTree,
   faults: [Text],
+  breaks: [Text],
   alternatives: [Text],
   ties: [Tie],
   name: Text,
 ) {
-  require tree.lists_ties(faults, alternatives, ties)
+  require tree.lists_ties(faults, breaks, alternatives, ties)
   claim ties.flat_map(tie => tie.alternatives).has(name) == alternatives.has(name)
 
   prove every tie in ties { not tie.alternatives.has(name) or alternatives.has(name) }
@@ -30,13 +31,14 @@ proof fn ties_have_the_alternatives(
 
 proof fn flat_lists_agree(tree: SupplyTree, reports: [Report], silence: Silence, found: Diagnosis) {
   spec faults = found.faults.map(fault => fault.node)
+  spec breaks = tree.breaks(reports)
   spec alternatives = tree.alternatives_to(reports, silence, faults)
 
   require every fault in found.faults {
     fault.customers == tree.customers_of(fault.node, tree.nodes)
   }
 
-  require tree.lists_ties(faults, alternatives, found.ties)
+  require tree.lists_ties(faults, breaks, alternatives, found.ties)
 
   claim every row, node in tree.nodes {
     found.faults.flat_map(fault => fault.customers).has(node.name)
@@ -49,7 +51,7 @@ proof fn flat_lists_agree(tree: SupplyTree, reports: [Report], silence: Silence,
     found.ties.flat_map(tie => tie.alternatives).has(node.name)
       == tree.is_alternative(reports, silence, faults, node.name)
   } by {
-    ties_have_the_alternatives(tree, faults, alternatives, found.ties, node.name)
+    ties_have_the_alternatives(tree, faults, breaks, alternatives, found.ties, node.name)
   }
 }
 
@@ -111,13 +113,19 @@ proof fn affected_once(tree: SupplyTree, faults: [Fault]) {
 }
 
 // Ties that shared an alternative would have the same head, and so the same place in the order.
-proof fn alternatives_once(tree: SupplyTree, faults: [Text], alternatives: [Text], ties: [Tie]) {
-  require tree.lists_ties(faults, alternatives, ties), tree.are_in_order(ties)
+proof fn alternatives_once(
+  tree: SupplyTree,
+  faults: [Text],
+  breaks: [Text],
+  alternatives: [Text],
+  ties: [Tie],
+) {
+  require tree.lists_ties(faults, breaks, alternatives, ties), tree.are_in_order(ties)
   claim names_once(tree.nodes, ties.flat_map(tie => tie.alternatives))
 
   prove every tie in ties {
     every head in alternatives {
-      if tree.is_tie_under(faults, alternatives, head, tie) {
+      if tree.is_tie_under(faults, breaks, alternatives, head, tie) {
         names_once(tree.nodes, tie.alternatives)
       }
     }
@@ -130,7 +138,7 @@ proof fn alternatives_once(tree: SupplyTree, faults: [Text], alternatives: [Text
       every name in ties[earlier].alternatives { not ties[later].alternatives.has(name) }
     }
   } by {
-    sharing_ties_are_one(tree, faults, alternatives, ties[earlier], ties[later], name)
+    sharing_ties_are_one(tree, faults, breaks, alternatives, ties[earlier], ties[later], name)
   }
 
   joined_names_once(tree.nodes, ties, tie => tie.alternatives)
@@ -139,6 +147,7 @@ proof fn alternatives_once(tree: SupplyTree, faults: [Text], alternatives: [Text
 proof fn sharing_ties_are_one(
   tree: SupplyTree,
   faults: [Text],
+  breaks: [Text],
   alternatives: [Text],
   one: Tie,
   other: Tie,
@@ -148,8 +157,8 @@ proof fn sharing_ties_are_one(
     every other_head in alternatives {
       if tree.is_highest(alternatives, head)
           and tree.is_highest(alternatives, other_head)
-          and tree.is_tie_under(faults, alternatives, head, one)
-          and tree.is_tie_under(faults, alternatives, other_head, other)
+          and tree.is_tie_under(faults, breaks, alternatives, head, one)
+          and tree.is_tie_under(faults, breaks, alternatives, other_head, other)
           and one.alternatives.has(name)
           and other.alternatives.has(name) {
         one == other
@@ -167,6 +176,7 @@ proof fn flat_lists_have_no_repeats(
   found: Diagnosis,
 ) {
   spec faults = found.faults.map(fault => fault.node)
+  spec breaks = tree.breaks(reports)
   spec alternatives = tree.alternatives_to(reports, silence, faults)
 
   require faults == names_where(tree.nodes, node => faults.has(node.name))
@@ -175,12 +185,12 @@ proof fn flat_lists_have_no_repeats(
     fault.customers == tree.customers_of(fault.node, tree.nodes)
   }
 
-  require tree.lists_ties(faults, alternatives, found.ties), tree.are_in_order(found.ties)
+  require tree.lists_ties(faults, breaks, alternatives, found.ties), tree.are_in_order(found.ties)
 
   claim names_once(tree.nodes, found.faults.flat_map(fault => fault.customers))
   claim names_once(tree.nodes, found.ties.flat_map(tie => tie.alternatives))
 
   some_names_once(tree, node => faults.has(node.name))
   affected_once(tree, found.faults)
-  alternatives_once(tree, faults, alternatives, found.ties)
+  alternatives_once(tree, faults, breaks, alternatives, found.ties)
 }

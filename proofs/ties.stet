@@ -7,7 +7,14 @@ spec fn SupplyTree.is_in_tie(self, solution: Solution, top: Size, node: Node) ->
 }
 
 // Whether a tie lists just those of `nodes` that the core put under `top`.
-spec fn SupplyTree.is_tie_at(self, solution: Solution, nodes: [Node], top: Size, tie: Tie) -> Bool {
+spec fn SupplyTree.is_tie_at(
+  self,
+  solution: Solution,
+  breaks: [Text],
+  nodes: [Node],
+  top: Size,
+  tie: Tie,
+) -> Bool {
   tie.alternatives == names_where(
     nodes,
     node => @is_in_tie(solution, top, node)
@@ -16,7 +23,8 @@ spec fn SupplyTree.is_tie_at(self, solution: Solution, nodes: [Node], top: Size,
     and tie.faults == names_where(
       nodes,
       node => @is_in_tie(solution, top, node)
-        and solution.is_fault.get(@position(node.name)) == true,
+        and solution.is_fault.get(@position(node.name)) == true
+        and not breaks.has(node.name),
     )
     and tie.maybe_affected == names_where(
       nodes,
@@ -30,29 +38,37 @@ spec fn SupplyTree.is_tie_at(self, solution: Solution, nodes: [Node], top: Size,
 spec fn SupplyTree.holds_ties(
   self,
   solution: Solution,
+  breaks: [Text],
   nodes: [Node],
   tie_at: Map<Size, Tie>,
 ) -> Bool {
   (every top, tie in tie_at {
     @has_position(@marked(solution.is_alternative), top)
       and (any node in nodes { @is_in_tie(solution, top, node) })
-      and @is_tie_at(solution, nodes, top, tie)
+      and @is_tie_at(solution, breaks, nodes, top, tie)
   })
     and every node in nodes {
       solution.tie_heads.get(@position(node.name)) is not some(some(top)) or tie_at.has(top)
     }
 }
 
-proof fn tie_agrees(tree: SupplyTree, solution: Solution, head: Text, top: Size, tie: Tie) {
+proof fn tie_agrees(
+  tree: SupplyTree,
+  solution: Solution,
+  breaks: [Text],
+  head: Text,
+  top: Size,
+  tie: Tie,
+) {
   spec faults = tree.marked(solution.is_fault)
   spec alternatives = tree.marked(solution.is_alternative)
 
-  require tree.is_grouped(solution), tree.is_tie_at(solution, tree.nodes, top, tie)
+  require tree.is_grouped(solution), tree.is_tie_at(solution, breaks, tree.nodes, top, tie)
   require alternatives.has(head), tree.position(head) == top
   require any node in tree.nodes { tree.is_in_tie(solution, top, node) }
 
   claim tree.is_highest(alternatives, head)
-  claim tree.is_tie_under(faults, alternatives, head, tie)
+  claim tree.is_tie_under(faults, breaks, alternatives, head, tie)
   claim every node in tree.nodes {
     tree.is_in_tie(solution, top, node) == tree.supplies(head, node.name)
   }
@@ -70,28 +86,36 @@ proof fn tie_agrees(tree: SupplyTree, solution: Solution, head: Text, top: Size,
   }
 }
 
-proof fn tie_has_alternative(tree: SupplyTree, solution: Solution, top: Size, tie: Tie, row: Size) {
-  require tree.is_tie_at(solution, tree.nodes, top, tie), row < tree.nodes.size
+proof fn tie_has_alternative(
+  tree: SupplyTree,
+  solution: Solution,
+  breaks: [Text],
+  top: Size,
+  tie: Tie,
+  row: Size,
+) {
+  require tree.is_tie_at(solution, breaks, tree.nodes, top, tie), row < tree.nodes.size
   require tree.is_in_tie(solution, top, tree.nodes[row])
   require solution.is_alternative.get(tree.position(tree.nodes[row].name)) == true
   claim tie.alternatives.has(tree.nodes[row].name)
 }
 
-proof fn ties_agree(tree: SupplyTree, solution: Solution, tie_at: Map<Size, Tie>) {
+proof fn ties_agree(tree: SupplyTree, solution: Solution, breaks: [Text], tie_at: Map<Size, Tie>) {
   spec faults = tree.marked(solution.is_fault)
   spec alternatives = tree.marked(solution.is_alternative)
 
-  require tree.is_grouped(solution), tree.holds_ties(solution, tree.nodes, tie_at)
+  require tree.is_grouped(solution), tree.holds_ties(solution, breaks, tree.nodes, tie_at)
 
-  claim tree.lists_ties(faults, alternatives, tie_at.values())
+  claim tree.lists_ties(faults, breaks, alternatives, tie_at.values())
 
   prove every top, tie in tie_at {
     any head in alternatives {
-      tree.is_highest(alternatives, head) and tree.is_tie_under(faults, alternatives, head, tie)
+      tree.is_highest(alternatives, head)
+        and tree.is_tie_under(faults, breaks, alternatives, head, tie)
     }
   } by {
     if alternatives.first_where(name => tree.position(name) == top) is some(head) {
-      tie_agrees(tree, solution, head, top, tie)
+      tie_agrees(tree, solution, breaks, head, top, tie)
     }
   }
 
@@ -100,7 +124,7 @@ proof fn ties_agree(tree: SupplyTree, solution: Solution, tie_at: Map<Size, Tie>
     any tie in tie_at.values() { tie.alternatives.has(name) }
   } by {
     if solution.tie_heads[tree.position(name)] is some(top) {
-      tie_has_alternative(tree, solution, top, tie_at[top], tree.row_named[name])
+      tie_has_alternative(tree, solution, breaks, top, tie_at[top], tree.row_named[name])
     }
   }
 }
@@ -123,11 +147,12 @@ spec fn SupplyTree.begin_in_order(self, solution: Solution, tops: [Size], end: I
 proof fn tie_covers_branch(
   tree: SupplyTree,
   faults: [Text],
+  breaks: [Text],
   alternatives: [Text],
   head: Text,
   tie: Tie,
 ) {
-  require tree.is_tie_under(faults, alternatives, head, tie),
+  require tree.is_tie_under(faults, breaks, alternatives, head, tie),
     alternatives.has(head),
     has_node(tree.nodes, head)
   claim every node in tree.nodes {
@@ -144,10 +169,15 @@ proof fn tie_covers_branch(
   }
 }
 
-proof fn order_agrees(tree: SupplyTree, solution: Solution, tie_at: Map<Size, Tie>) {
+proof fn order_agrees(
+  tree: SupplyTree,
+  solution: Solution,
+  breaks: [Text],
+  tie_at: Map<Size, Tie>,
+) {
   spec alternatives = tree.marked(solution.is_alternative)
 
-  require tree.is_grouped(solution), tree.holds_ties(solution, tree.nodes, tie_at)
+  require tree.is_grouped(solution), tree.holds_ties(solution, breaks, tree.nodes, tie_at)
   require tree.begin_in_order(solution, tie_at.keys(), tree.nodes.size)
 
   claim tree.are_in_order(tie_at.values())
@@ -155,8 +185,8 @@ proof fn order_agrees(tree: SupplyTree, solution: Solution, tie_at: Map<Size, Ti
   marked_names_agree(tree, solution.is_alternative)
   prove every top, tie in tie_at { tree.first_row(tie) == tree.first_row_under(solution, top) } by {
     if alternatives.first_where(name => tree.position(name) == top) is some(head) {
-      tie_agrees(tree, solution, head, top, tie)
-      tie_covers_branch(tree, tree.marked(solution.is_fault), alternatives, head, tie)
+      tie_agrees(tree, solution, breaks, head, top, tie)
+      tie_covers_branch(tree, tree.marked(solution.is_fault), breaks, alternatives, head, tie)
     }
   }
 }

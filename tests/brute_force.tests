@@ -245,7 +245,12 @@ fn check_ties(world: World, found: Diagnosis, cheapest: [List<Text>]) {
     names.filter(name => not faults.has(name) and cheapest.any(other => other.has(name)))
   expect found.alternatives().sorted() == alternatives.sorted()
 
-  unsure = faults.filter(fault => cheapest.any(other => not other.has(fault)))
+  // What a crew has seen is never put in question.
+  named = found.ties.flat_map(tie => tie.faults + tie.alternatives)
+  expect not named.any(name => world.is_found_broken(name))
+
+  guessed = faults.filter(fault => not world.is_found_broken(fault))
+  unsure = guessed.filter(fault => cheapest.any(other => not other.has(fault)))
   expect found.ties.flat_map(tie => tie.faults).sorted() == unsure.sorted()
 
   spared = names.filter(name => world.node(name).is_customer and not world.is_out(faults, name))
