@@ -23,6 +23,7 @@ None.
 10. A node that was found broken is a suspected fault, unless every cheapest explanation has a fault
     above it. Either way, a fault cites its report and lists it as found broken.
 11. The repairs are just the suspected faults and the nodes that were found broken, once each.
+12. No tie names a node that was found broken among its faults or alternatives.
 
 ## Other rules
 - Names are compared byte for byte, so "Well" and "well" are different nodes.
@@ -38,5 +39,5 @@ None.
 - Two exceptions about one node are refused even if their costs are the same.
 - An exception with no silent customer at or beneath it is accepted, and changes nothing.
 - When blaming a node above one that was found broken costs just the same, the found node is the
-  fault. It's also among that tie's faults, since the alternative would take its place in the list.
+  fault, and the higher one is an alternative.
 - A contradiction is worded the same for a node that was found broken as for a certain outage.

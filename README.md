@@ -60,7 +60,9 @@ by their index in your list, from 0.
 `suspects()`, `affected()` and `alternatives()` give those names as flat lists, and `repairs()` has
 both the suspects and the nodes that were found broken. When explanations tie, you get the one that
 cuts off the least, so look at `ties` before you send a crew. An alternative takes the place of
-whichever suspected faults are beneath it, which may be none.
+whichever suspected faults are beneath it, which may be none. A tie's `faults` leave out the nodes
+that were found broken, since those need repair whichever explanation is true. The tie is still
+given if that leaves it with none.
 
 Nodes and reports are listed in the order in which you gave them. Ties come in the order of each
 branch's first node in your list, whether or not the tie names that node. `affected()` goes fault by
@@ -236,7 +238,8 @@ that memory doesn't run out, and that Stet's standard library keeps its claims.
 - The order of `affected()` and `alternatives()`.
 - That reordering the exceptions leaves the whole diagnosis the same.
 - That finding a node broken gives the very same diagnosis or refusal as a certain outage would, on
-  a tree where that node costs 0, apart from the faults' `found_broken` lists.
+  a tree where that node costs 0, except that the faults list it as found broken, and the ties leave
+  it out.
 - Speed, on deep and wide trees of a million nodes.
 
 As a check on the claims themselves, whole diagnoses are compared with a model that tries every set

@@ -223,11 +223,12 @@ pub data Fault {
 pub data SilentCustomer { name: Text, cost: Cost }
 
 // A branch of the tree in which the reports can't tell the cheapest explanations apart. Ties don't
-// overlap. A fault that's in no tie is in every cheapest explanation.
+// overlap. A fault that's in no tie was found broken, or is in every cheapest explanation.
 pub data Tie {
   // Each could have failed at the same total cost, in place of any faults that are beneath it.
   alternatives: List<Text> = [],
-  // The suspected faults in this branch. With none, it's a tie between a fault and no fault.
+  // The suspected faults in this branch, apart from those that were found broken, which need repair
+  // either way. There may be none.
   faults: List<Text> = [],
   // The customers that no suspected fault cuts off, but an alternative would.
   maybe_affected: List<Text> = [],
@@ -704,7 +705,7 @@ fn SupplyTree.ties_in(self, solution: Solution, is_found_broken: [Bool]) -> List
     prove tie_at.has(head) or @first_row_under(solution, head) == row
     edit tie = tie_at.get_or_insert(head, Tie {})
     if solution.is_alternative[position] { tie.alternatives.push(node.name) }
-    if solution.is_fault[position] { tie.faults.push(node.name) }
+    if solution.is_fault[position] and not is_found_broken[position] { tie.faults.push(node.name) }
     if node.is_customer and solution.causes[position] is none { tie.maybe_affected.push(node.name) }
   }
 

@@ -362,10 +362,14 @@ test "a finding is a certain outage on a tree where its node costs nothing" (see
     return
   }
 
-  // The one difference is that the faults say which nodes were found broken.
+  // The only differences are that the faults list the found nodes, and the ties leave them out.
   faults = expected.faults.map(fault => {
     Fault { ..fault, found_broken: world.describe(fault.node).found_broken }
   })
 
-  expect diagnose(world) == Diagnosis { ..expected, faults }
+  ties = expected.ties.map(tie => {
+    Tie { ..tie, faults: tie.faults.filter(name => not world.is_found_broken(name)) }
+  })
+
+  expect diagnose(world) == Diagnosis { ..expected, faults, ties }
 }
