@@ -51,19 +51,44 @@ test "the nearest exception counts, in either order, and ties go by the total" {
   ]
 }
 
-test "a doubted report ends a customer's silence" {
-  reports = two_calls() + [working("Ben", 1), working("north", 0)]
-  found = feeder().diagnose_with_silence(reports, Silence { usual_cost: 4 })
-  expect faults_of(found) == ["east ()", "west (Dev 4)"]
-  expect found.doubted == [Citation { index: 2, node: "Ben" }]
-  expect sum_of(found) == "45 = 40 + 1 + 4" and found.ties == []
+test "a report that a customer is working doesn't get them cut off" {
+  reports: List<Report> = [outage("Ada", 50)] + each(List<Report>(), [working("Ben", 2)])
+  found = feeder().diagnose_with_silence(reports, Silence { usual_cost: 23 })
+  expect faults_of(found) == ["Ada ()"] and found.affected() == ["Ada"]
+  expect sum_of(found) == "25 = 25 + 0 + 0" and found.doubted == [] and found.ties == []
 }
 
-test "a report that costs nothing ends a customer's silence" {
-  reports = [certain_outage("east"), outage("Ada", 0), working("Ben", 0)]
+test "a working report counts on top of a customer's silence, and ties go by the total" {
+  reports = two_calls() + [working("Ben", 1), working("north", 0)]
   found = feeder().diagnose_with_silence(reports, Silence { usual_cost: 4 })
-  expect faults_of(found) == ["east ()"]
-  expect sum_of(found) == "20 = 20 + 0 + 0"
+  expect faults_of(found) == ["west (Dev 4)", "Ada ()"] and found.repairs() == ["west", "Ada"]
+  expect sum_of(found) == "49 = 45 + 0 + 4" and found.doubted == []
+  expect found.ties == [Tie { alternatives: ["east"], faults: ["Ada"], maybe_affected: ["Ben"] }]
+}
+
+test "an outage report that costs nothing ends a customer's silence, but a working one doesn't" {
+  reports = [certain_outage("east"), outage("Ada", 0), working("Ben", 2)]
+  found = feeder().diagnose_with_silence(reports, Silence { usual_cost: 4 })
+  expect faults_of(found) == ["east (Ben 4)"] and sum_of(found) == "26 = 20 + 2 + 4"
+  expect found.doubted == [Citation { index: 2, node: "Ben" }] and found.ties == []
+
+  plain = feeder().diagnose(reports)
+  expect faults_of(plain) == ["east (Ben 0)"] and sum_of(plain) == "22 = 20 + 2 + 0"
+  expect plain.doubted == found.doubted and plain.ties == []
+}
+
+test "an outage report ends a customer's silence even beside a working one" {
+  reports = [certain_outage("east"), outage("Ada", 1), working("Ada", 2), certain_outage("Ben")]
+  found = feeder().diagnose_with_silence(reports, Silence { usual_cost: 4 })
+  expect faults_of(found) == ["east ()"] and sum_of(found) == "22 = 20 + 2 + 0"
+}
+
+test "an outage report that's doubted ends a customer's silence" {
+  found = feeder().diagnose_with_silence([outage("Ada", 24)], Silence { usual_cost: 4 })
+  expect found.faults == [] and found.doubted == [Citation { index: 0, node: "Ada" }]
+
+  // East only ties because Ben's silence is the only one that it pays for.
+  expect found.ties == [Tie { alternatives: ["east"], maybe_affected: ["Ada", "Ben"] }]
 }
 
 test "silence never overrules a certain report, however much it costs" {
