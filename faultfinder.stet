@@ -349,7 +349,7 @@ pub fn SupplyTree.diagnose_with_silence(self, reports: [Report], silence: Silenc
     every fault in result.faults { @lists_silent(reports, silence, fault) }
   }
 
-  // Nobody is rung twice or missed, and nobody who was heard from or has a supply is rung.
+  // Nobody is rung twice or missed, and nobody who's reported out or has a supply is rung.
   claim if succeeds {
     listed = result.faults.flat_map(fault => fault.silent.map(each => each.name))
     names_once(@nodes, listed) and every node in @nodes {
@@ -510,6 +510,21 @@ pub fn SupplyTree.diagnose_with_silence(self, reports: [Report], silence: Silenc
   proof flat_lists_agree(self, reports, silence, found)
   proof flat_lists_have_no_repeats(self, reports, silence, found)
   found
+}
+
+// One more report that a node is working, anywhere in the list, never adds an affected customer.
+pub proof fn working_report_adds_nobody(
+  tree: SupplyTree,
+  fewer: [Report],
+  more: [Report],
+  extra: Size,
+  silence: Silence,
+) {
+  require extra < more.size, more[extra].is_working, fewer == more.without(extra)
+  claim if tree.diagnose_with_silence(fewer, silence) returns before
+      and tree.diagnose_with_silence(more, silence) returns after {
+    every name in after.affected() { before.affected().has(name) }
+  }
 }
 
 fn SupplyTree.locate(self, reports: [Report]) -> List<Evidence> fails ReportError {

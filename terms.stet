@@ -116,7 +116,7 @@ spec fn SupplyTree.allows(self, reports: [Report], faults: [Text]) -> Bool {
 }
 
 spec fn is_silent(reports: [Report], node: Node) -> Bool {
-  node.is_customer and every report in reports { report.node != node.name }
+  node.is_customer and every report in reports { report.is_working or report.node != node.name }
 }
 
 // The cost of the nearest exception at or above a node, or else the usual one.

@@ -2,7 +2,7 @@
 // spec's words, and shares no code with the package.
 import faultfinder {
   Citation, Contradiction, Cost, Diagnosis, Exception, Fault, Node, Report, ReportError, Silence,
-  SilentCustomer, SupplyTree, Tie, certain_outage, found_broken,
+  SilentCustomer, SupplyTree, Tie, certain_outage, certainly_working, found_broken, working,
 }
 import random
 
@@ -130,7 +130,8 @@ fn World.silence_cost(self, name: Str) -> Cost {
 // The silent customers whom the faults cut off.
 fn World.silent(self, faults: [Text]) -> List<Text> {
   cut_off = @nodes.filter(node => node.is_customer and @is_out(faults, node.name))
-  cut_off.map(node => node.name).filter(name => @reports.all(report => report.node != name))
+  outages = @reports.filter(report => not report.is_working)
+  cut_off.map(node => node.name).filter(name => outages.all(report => report.node != name))
 }
 
 fn World.cost_of_silence(self, faults: [Text]) -> i128 {
@@ -372,4 +373,33 @@ test "a finding is a certain outage on a tree where its node costs nothing" (see
   })
 
   expect diagnose(world) == Diagnosis { ..expected, faults, ties }
+}
+
+// Tries a working report of every strength about every node, at one place in the list.
+fn check_working_reports(seed: u64, costs: [Cost]) {
+  plain = random_world(seed, costs).with_silence(seed, costs)
+  world = if seed % 2 == 0 { plain } else { plain.with_findings(seed) }
+  before = diagnose(world) catch ReportError(_) { return }
+  var rng = random.new(seed)
+  at = rng.below(world.reports.size + 1)
+  for node in world.nodes {
+    for extra in costs.map(cost => working(node.name, cost)) + [certainly_working(node.name)] {
+      reports = world.reports[..at] + [extra] + world.reports[at..]
+      after = diagnose(World { ..world, reports }) catch ReportError(_) {
+        expect world.reports.any(report => world.contradicts(report, extra))
+        continue
+      }
+
+      expect after.affected().all(name => before.affected().has(name))
+    }
+  }
+}
+
+test "one more working report never adds an affected customer" {
+  set_time_limit(120s)
+  for seed in 0..1_000 { check_working_reports(u64(seed), small_costs) }
+}
+
+test "a working report adds nobody, with generated costs" (seed: u64, costs: [Cost; 3]) {
+  check_working_reports(seed, costs)
 }
