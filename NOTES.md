@@ -14,7 +14,8 @@ None.
 5. Every outage report is either explained by a suspected fault or listed as doubted.
 6. I'm told of every other node that would do equally well, with silence counted, and of no node
    that wouldn't.
-7. Every silent customer who's cut off is charged and listed exactly once, and nobody else is.
+7. Every silent customer who's cut off is charged and listed exactly once, and nobody else is. A
+   customer is silent unless an outage report names that very node.
 8. Silence is never a report. It's never listed as doubted, never makes a contradiction, and never
    overrules a certain report, however much it costs.
 9. I'm never charged the failure cost of a node that was found broken, and no other node's failure
@@ -24,6 +25,7 @@ None.
     above it. Either way, a fault cites its report and lists it as found broken.
 11. The repairs are just the suspected faults and the nodes that were found broken, once each.
 12. No tie names a node that was found broken among its faults or alternatives.
+13. One more report that a node is working never adds anyone to the affected customers.
 
 ## Other rules
 - Names are compared byte for byte, so "Well" and "well" are different nodes.

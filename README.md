@@ -112,16 +112,19 @@ fn main() {
 }
 ```
 
-**To choose the cost:** if a customer who's cut off would have been heard from by now with chance
-`q`, use `10 * ln(1 / (1 - q))`, rounded. That's 2 for 15%, and 23 for 90%. The costs belong to one
-diagnosis, so you can use different ones at noon and at night on the same tree.
+**To choose the cost:** if a customer who's cut off would have reported the outage by now with
+chance `q`, use `10 * ln(1 / (1 - q))`, rounded. That's 2 for 15%, and 23 for 90%. The costs belong
+to one diagnosis, so you can use different ones at noon and at night on the same tree.
 
-**A customer is silent** if no report names that very node. Any report about them ends it, even one
-that costs 0 or is doubted, but a report about a node above or beneath them doesn't. An explanation
-pays for each silent customer whom it cuts off, including one who is the fault, and the alternatives
-and ties go by that total. Silence isn't a report, so it's never doubted, never makes a
-contradiction and never overrules a certain report. `diagnose` is the same call with every silence
-cost at 0, so it lists the silent customers too.
+**A customer is silent** if no outage report names that very node. Any such report ends it, even one
+that's certain, is a finding, costs 0 or is doubted, but one about a node above or beneath them
+doesn't. Nor does a working report. Cutting off a customer whom only working reports name costs both
+the doubt of those reports and their silence, so a working report never adds anyone to `affected()`.
+
+An explanation pays for each silent customer whom it cuts off, including one who is the fault, and
+the alternatives and ties go by that total. Silence isn't a report, so it's never doubted, never
+makes a contradiction and never overrules a certain report. `diagnose` is the same call with every
+silence cost at 0, so it lists the silent customers too.
 
 **An exception** can name any node, such as a district or an empty house. A customer's cost is that
 of the nearest exception at or above them, or else the usual one, so the order of the exceptions

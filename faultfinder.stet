@@ -150,7 +150,7 @@ pub fn found_broken(node: Str) -> Report {
   Report { node, is_working: false, doubt_cost: :certain, is_found_broken: true }
 }
 
-// What it costs to cut off a silent customer, which is one whom no report names.
+// What it costs to cut off a silent customer, which is one whom no outage report names.
 pub data Silence { usual_cost: Cost, exceptions: List<Exception> = [] }
 
 // The silence cost for the customers at or beneath a node, unless another exception is nearer.
@@ -215,7 +215,7 @@ pub data Fault {
   node: Text,
   customers: List<Text> = [],         // The customers that it cuts off, whether or not they called.
   explains: List<Citation> = [],      // The outage reports at it or beneath it.
-  silent: List<SilentCustomer> = [],  // Those of its customers whom no report names.
+  silent: List<SilentCustomer> = [],  // Those of its customers whom no outage report names.
   found_broken: List<Text> = [],      // The nodes at it or beneath it that were found broken.
 }
 
@@ -607,14 +607,15 @@ fn SupplyTree.inherit(self, take costs: List<Cost?>, usual_cost: Cost) -> List<C
   costs
 }
 
-// Given a silence cost at every position, keeps just those of the customers whom no report names.
+// Given a silence cost at every position, keeps just those of the silent customers.
 fn SupplyTree.keep_silent(self, take costs: List<Cost?>, evidence: [Evidence]) -> List<Cost?> {
   proved require costs.size == @nodes.size, every report in evidence { report.node < @nodes.size }
   claim never panics
   claim result.size == @nodes.size
   claim every row, node in @nodes {
     position = @position_of_row[row]
-    is_kept = node.is_customer and every report in evidence { report.node != position }
+    is_kept = node.is_customer
+      and every report in evidence { report.is_working or report.node != position }
     result[position] == if is_kept { (old costs)[position] } else { none }
   }
 
@@ -627,7 +628,10 @@ fn SupplyTree.keep_silent(self, take costs: List<Cost?>, evidence: [Evidence]) -
     if not node.is_customer { costs[@position_of_row[row]] = none }
   }
 
-  for report in evidence { costs[report.node] = none }
+  // A working report leaves the silence, or a weak one would make its customer cheaper to cut off.
+  for report in evidence {
+    if not report.is_working { costs[report.node] = none }
+  }
 
   costs
 }

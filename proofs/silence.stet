@@ -50,7 +50,8 @@ proof fn silence_costs_agree(
     problem.links == tree.links
   require every row, node in tree.nodes {
     position = tree.position_of_row[row]
-    if node.is_customer and every report in problem.reports { report.node != position } {
+    if node.is_customer
+        and every report in problem.reports { report.is_working or report.node != position } {
       problem.silence_costs[position] == tree.inherited(placed, silence.usual_cost, position)
     } else {
       problem.silence_costs[position] is none
