@@ -37,7 +37,6 @@ None.
   the node that would explain it is listed as an alternative.
 - A node that costs nothing to blame isn't an alternative if it's beneath a suspected fault.
 - A list of nodes with several things wrong is refused for just one of them.
-- The same report given twice counts twice.
 - Two exceptions about one node are refused even if their costs are the same.
 - An exception with no silent customer at or beneath it is accepted, and changes nothing.
 - When blaming a node above one that was found broken costs just the same, the found node is the

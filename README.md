@@ -175,6 +175,17 @@ if that one was found broken too, is certainly out, or explains the reports for 
 fault is the node itself or one above it, that fault lists the node in `found_broken`, and cites the
 crew's report in `explains`.
 
+## Repeated and stale reports
+Reports have no sender or time, so nothing shows that one is repeated or stale. That's left to you.
+
+**Drop repeats,** since a report that's given twice counts twice. If east costs 20 and its customer
+Ada costs 25, then an outage at Ada at 15 is doubted, but two of them blame east.
+
+**Drop what a repair has made stale,** since a later report never replaces an earlier one. A finding
+that's left in after its repair keeps the node a fault, or contradicts a certain working report and
+fails the whole call. So once a node is repaired, drop its findings, and the outage reports at or
+beneath it. But keep the findings of other nodes that are still broken, even those beneath it.
+
 ## What's proved
 These hold for every list of nodes, every list of reports and all silence costs. They're claims on
 the calls that you make, in faultfinder.stet, and are about your own names, costs and reports.
