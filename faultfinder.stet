@@ -16,6 +16,8 @@ part proofs/gathering
 part proofs/alternatives
 part proofs/ties
 part proofs/flat_lists
+part proofs/repairs
+part proofs/working_reports
 
 // How reluctant you are to believe something: a whole number from 0 up, in any unit.
 pub type Cost = problem.Cost
@@ -491,6 +493,7 @@ pub fn SupplyTree.diagnose_with_silence(self, reports: [Report], silence: Silenc
   proof groups_agree(self, problem, solution.is_alternative, solution.tie_heads)
   proof alternatives_agree(self, reports, silence, problem, solution)
   proof others_agree(self, reports, silence, problem, solution)
+  proof breaks_agree(self, reports, is_found_broken)
   found = Diagnosis {
     cost: solution.cost,
     cost_of_faults: solution.cost_of_faults,
@@ -507,6 +510,8 @@ pub fn SupplyTree.diagnose_with_silence(self, reports: [Report], silence: Silenc
   proof no_outage_is_lost(self, reports, found)
   proof findings_are_cited(self, reports, found)
   proof findings_are_kept(self, reports, silence, found.suspects())
+  proof repairs_agree(self, reports, found)
+  proof ties_name_no_breaks(self, reports, silence, found)
   proof flat_lists_agree(self, reports, silence, found)
   proof flat_lists_have_no_repeats(self, reports, silence, found)
   found
@@ -524,6 +529,19 @@ pub proof fn working_report_adds_nobody(
   claim if tree.diagnose_with_silence(fewer, silence) returns before
       and tree.diagnose_with_silence(more, silence) returns after {
     every name in after.affected() { before.affected().has(name) }
+  }
+
+  if tree.diagnose_with_silence(fewer, silence) returns before
+      and tree.diagnose_with_silence(more, silence) returns after {
+    working_report_cuts_off_no_more(
+      tree,
+      fewer,
+      more,
+      extra,
+      silence,
+      before.suspects(),
+      after.suspects(),
+    )
   }
 }
 
@@ -643,6 +661,7 @@ fn SupplyTree.faults_in(
   problem: Problem,
 ) -> List<Fault> {
   proved require @is_grouped(solution), problem.links == @links, @locates(reports, problem.reports)
+  proved require @marks_found(reports, problem.is_found_broken)
   claim never panics
   claim result.map(fault => fault.node) == @marked(solution.is_fault)
   claim every fault in result {
@@ -650,6 +669,9 @@ fn SupplyTree.faults_in(
   }
 
   claim every fault in result { @lists_charged(problem, @nodes, fault) }
+  claim every fault in result {
+    fault.found_broken == @breaks_under(reports, fault.node, @nodes)
+  }
 
   proof marked_names_agree(self, solution.is_fault)
   var fault_at = Map<Size, Fault>()
@@ -666,6 +688,7 @@ fn SupplyTree.faults_in(
         and fault.customers.is_empty()
         and fault.explains.is_empty()
         and fault.silent.is_empty()
+        and fault.found_broken.is_empty()
     }
 
     if solution.is_fault[position] { fault_at[position] = Fault { node: @nodes[row].name } }
@@ -678,6 +701,9 @@ fn SupplyTree.faults_in(
     }
 
     invariant every _, fault in fault_at { @lists_charged(problem, @nodes[..row], fault) }
+    invariant every _, fault in fault_at {
+      fault.found_broken == @breaks_under(reports, fault.node, @nodes[..row])
+    }
 
     cause = solution.causes[position] else continue
     name = @nodes[row].name
@@ -696,6 +722,9 @@ fn SupplyTree.faults_in(
     invariant every _, fault in fault_at { fault.customers == @customers_of(fault.node, @nodes) }
     invariant every _, fault in fault_at { @lists_charged(problem, @nodes, fault) }
     invariant every _, fault in fault_at { @lists_outages(reports[..index], fault) }
+    invariant every _, fault in fault_at {
+      fault.found_broken == @breaks_under(reports, fault.node, @nodes)
+    }
 
     if not report.is_working and solution.causes[report.node] is some(cause) {
       fault_at[cause].explains.push(cite(reports, index))
@@ -720,12 +749,17 @@ fn SupplyTree.ties_in(self, solution: Solution, is_found_broken: [Bool]) -> List
 
     position = @position_of_row[row]
     head = solution.tie_heads[position] else continue
+    prove breaks.has(node.name) == is_found_broken[position]
     prove tie_at.has(head) or @is_tie_at(solution, breaks, @nodes[..row], head, Tie {})
     prove tie_at.has(head) or @first_row_under(solution, head) == row
+    spec tops = tie_at.keys()
+    spec is_new = not tie_at.has(head)
+    proof order_is_kept(self, solution, tops, head, row)
     edit tie = tie_at.get_or_insert(head, Tie {})
     if solution.is_alternative[position] { tie.alternatives.push(node.name) }
     if solution.is_fault[position] and not is_found_broken[position] { tie.faults.push(node.name) }
     if node.is_customer and solution.causes[position] is none { tie.maybe_affected.push(node.name) }
+    prove tie_at.keys() == if is_new { tops + [head] } else { tops }
   }
 
   proof ties_agree(self, solution, breaks, tie_at)

@@ -144,6 +144,15 @@ spec fn SupplyTree.begin_in_order(self, solution: Solution, tops: [Size], end: I
   }
 }
 
+// A tie that's new at this row begins after all the others.
+proof fn order_is_kept(tree: SupplyTree, solution: Solution, tops: [Size], head: Size, row: Size) {
+  require tree.begin_in_order(solution, tops, row)
+  claim tree.begin_in_order(solution, tops, row + 1)
+  claim if tree.first_row_under(solution, head) == row {
+    tree.begin_in_order(solution, tops + [head], row + 1)
+  }
+}
+
 proof fn tie_covers_branch(
   tree: SupplyTree,
   faults: [Text],
