@@ -5,10 +5,6 @@ part of faultfinder
 proof fn breaks_agree(tree: SupplyTree, reports: [Report], is_found_broken: [Bool]) {
   require tree.marks_found(reports, is_found_broken)
   claim tree.marked(is_found_broken) == tree.breaks(reports)
-
-  prove every node in tree.nodes {
-    (is_found_broken.get(tree.position(node.name)) == true) == was_found_broken(reports, node.name)
-  }
 }
 
 spec fn Fault.repairs(self) -> [Text] { [@node] + @found_broken.filter(name => name != @node) }
@@ -76,7 +72,6 @@ proof fn repairs_once(tree: SupplyTree, reports: [Report], faults: [Fault]) {
       every name in faults[earlier].repairs() { not faults[later].repairs().has(name) }
     }
   } by {
-    prove names[earlier] != names[later]
     suppliers_are_in_line(tree, names[earlier], names[later], name)
   }
 
@@ -100,7 +95,6 @@ proof fn repairs_agree(tree: SupplyTree, reports: [Report], found: Diagnosis) {
     repairs_have_node(tree, reports, found.faults, row)
   }
 
-  some_names_once(tree, node => names.has(node.name))
   repairs_once(tree, reports, found.faults)
 }
 

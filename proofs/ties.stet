@@ -168,7 +168,6 @@ proof fn tie_covers_branch(
     tree.is_out(tie.alternatives, node.name) == tree.supplies(head, node.name)
   }
 
-  prove tie.alternatives.has(head)
   prove every node in tree.nodes {
     every name in tie.alternatives {
       if tree.supplies(name, node.name) { tree.supplies(head, node.name) }

@@ -71,6 +71,8 @@ proof fn overlap_and_union_cost_no_more(
 
   prove tree.cost_of_faults(reports, overlap) + tree.cost_of_faults(reports, union)
     <= tree.cost_of_faults(reports, one) + tree.cost_of_faults(reports, other)
+
+  // Doubts and silence depend only on what's cut off, so those totals are the same.
   prove tree.cost_of_doubts(reports, overlap) + tree.cost_of_doubts(reports, union)
     == tree.cost_of_doubts(reports, one) + tree.cost_of_doubts(reports, other)
   prove tree.cost_of_silence(reports, silence, overlap)
@@ -93,18 +95,6 @@ proof fn working_report_adds_its_doubt(
   claim tree.allows(more, faults) == (tree.allows(fewer, faults) and tree.allows(added, faults))
   claim tree.cost(more, silence, faults)
     == tree.cost(fewer, silence, faults) + tree.cost_of_doubts(added, faults)
-
-  prove every report in fewer { more.has(report) }
-  prove every report in more { report == more[extra] or fewer.has(report) }
-  prove every node in tree.nodes { is_silent(more, node) == is_silent(fewer, node) }
-  prove every node in tree.nodes {
-    was_found_broken(more, node.name) == was_found_broken(fewer, node.name)
-  }
-
-  prove tree.cost_of_faults(more, faults) == tree.cost_of_faults(fewer, faults)
-  prove tree.cost_of_silence(more, silence, faults) == tree.cost_of_silence(fewer, silence, faults)
-  prove tree.cost_of_doubts(more, faults)
-    == tree.cost_of_doubts(fewer, faults) + tree.cost_of_doubts(added, faults)
 }
 
 proof fn overlap_is_cheapest(
@@ -125,9 +115,10 @@ proof fn overlap_is_cheapest(
   working_report_adds_its_doubt(tree, fewer, more, extra, silence, after)
   working_report_adds_its_doubt(tree, fewer, more, extra, silence, overlap)
   overlap_and_union_cost_no_more(tree, fewer, silence, before, after)
+
+  // The union can't beat the old answer, so the overlap is no dearer than the new one.
   prove tree.cost(fewer, silence, before) <= tree.cost(fewer, silence, tree.union(before, after))
   overlap_cuts_off_both(tree, before, after, more[extra].node)
-  prove tree.cost(more, silence, overlap) <= tree.cost(more, silence, after)
 }
 
 proof fn working_report_cuts_off_no_more(
@@ -155,9 +146,4 @@ proof fn working_report_cuts_off_no_more(
   }
 
   overlap_is_cheapest(tree, fewer, more, extra, silence, before, after)
-  prove tree.differs_only_in_ties(
-    after,
-    tree.alternatives_to(more, silence, after),
-    tree.overlap(before, after),
-  )
 }
