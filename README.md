@@ -212,8 +212,9 @@ found broken counts as a certain outage throughout.
   parts are that explanation's real ones, and the parts add up to the cost.
 - You pay the failure cost of every suspect, except those that were found broken.
 - A report that a node was found broken is never doubted, and a fault at the node or above it cites
-  it. The node is a suspect, unless every cheapest explanation has a fault above it. Then it still
-  needs repair, but isn't in `suspects()`.
+  it. The node is a suspect, unless every cheapest explanation has a fault above it.
+- Each fault lists just the nodes at it or beneath it that were found broken. `repairs()` has just
+  the suspects and the nodes that were found broken, once each.
 - Each fault lists just the silent customers at it or beneath it, each at the cost of the nearest
   exception, or else the usual one. So every silent customer who's cut off is listed exactly once,
   and nobody else is. The listed costs add up to `cost_of_silence`.
@@ -228,12 +229,15 @@ found broken counts as a certain outage throughout.
 - Whatever the suspects cut off is cut off in every cheapest explanation, and a suspect with no
   alternative above it is a fault in all of them.
 - Every alternative is in a tie. A tie is the branch that starts at an alternative with no other
-  above it. It lists just that branch's alternatives, its suspects and its customers who aren't cut
-  off.
+  above it. It lists just that branch's alternatives, its suspects that weren't found broken, and
+  its customers who aren't cut off.
+- No tie names a node that was found broken among its faults or alternatives.
 - The faults, the doubted reports, the ties and the lists inside them have no repeats, and come in
   the order that's described above.
 - `affected()` has just the customers who are cut off, and `alternatives()` just the alternatives,
   once each.
+- If you add one working report anywhere in the list, and both calls give a diagnosis, then nobody
+  is in `affected()` who wasn't before.
 
 **`tree.diagnose(reports)`** gives the same answer or refusal as that call does with a usual cost of
 0 and no exceptions.
@@ -249,7 +253,7 @@ that memory doesn't run out, and that Stet's standard library keeps its claims.
   that they should.
 - That a cost that may be missing, such as an unchecked `Cost.of(n)`, doesn't compile in a report.
 - The wording of errors.
-- The order of `affected()` and `alternatives()`.
+- The order of `affected()`, `alternatives()` and `repairs()`.
 - That reordering the exceptions leaves the whole diagnosis the same.
 - That finding a node broken gives the very same diagnosis or refusal as a certain outage would, on
   a tree where that node costs 0, except that the faults list it as found broken, and the ties leave
