@@ -4,7 +4,7 @@ import faultfinder {
   Citation, Cost, Node, Report, ReportError, Silence, SilenceError, SupplyTree, TreeError,
   exception, source,
 }
-import ./town { town }
+import ./helpers { town }
 
 // With so few names, repeats, missing parents and loops are all common.
 const names: List<Text> = ["well", "Well", "", "pump"]

@@ -1,13 +1,8 @@
 import faultfinder {
-  Citation, Diagnosis, Fault, Report, SilentCustomer, SupplyTree, certain_outage, certainly_working,
+  Citation, Diagnosis, Fault, SilentCustomer, SupplyTree, certain_outage, certainly_working,
   customer, equipment, outage, source, working,
 }
-import ./town { town }
-
-fn refusal(reports: [Report]) -> Text {
-  _ = town().diagnose(reports) catch e { return "{e}" }
-  "accepted"
-}
+import ./helpers { refusal, town }
 
 test "no reports, no faults" {
   expect town().diagnose([]) == Diagnosis { cost: 0, faults: [], doubted: [], ties: [] }
@@ -102,12 +97,12 @@ test "contradictory certain reports are named" {
     certain_outage("north"),
     certainly_working("north"),
   ]
-  expect refusal(reports)
+  expect refusal(() => town().diagnose(reports))
     == "report 2 is certain that north is out, but report 0 is certain that bo is working; "
       + "report 2 is certain that north is out, but report 3 is certain that north is working"
 }
 
 test "a report about an unknown node is refused" {
-  expect refusal([outage("ann", 1), working("zed", 1)])
+  expect refusal(() => town().diagnose([outage("ann", 1), working("zed", 1)]))
     == "report 1 is about zed, which isn't in the tree"
 }

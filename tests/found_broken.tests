@@ -1,33 +1,26 @@
 import faultfinder {
-  Citation, Contradiction, Diagnosis, Report, ReportError, Silence, SilentCustomer, Tie,
-  certain_outage, certainly_working, found_broken, outage, working,
+  Citation, Contradiction, Report, ReportError, Silence, SilentCustomer, Tie, certain_outage,
+  certainly_working, found_broken, outage, working,
 }
 import sim
 import tasks
-import ./feeder { feeder, sum_of }
-
-// Each fault, with the reports that it explains.
-fn faults_of(found: Diagnosis) -> List<Text> {
-  found.faults.map(fault => "{fault.node} {fault.explains.map(report => report.index)}")
-}
-
-fn is_clear(found: Diagnosis) -> Bool { found.doubted.is_empty() and found.ties.is_empty() }
+import ./helpers { explained_by_fault, feeder, is_clear, sum_of }
 
 test "a node that was found broken costs nothing, for one diagnosis only" {
   tree = feeder()
   calls: List<Report> = [outage("Ada", 50), outage("Cleo", 50)]
   found = tree.diagnose(calls + [found_broken("east")])
-  expect faults_of(found) == ["east [0, 2]", "west [1]"]
+  expect explained_by_fault(found) == ["east [0, 2]", "west [1]"]
   expect sum_of(found) == "20 = 20 + 0 + 0" and is_clear(found)
 
   later = tree.diagnose(calls + [certain_outage("east")])
-  expect faults_of(later) == ["feeder [0, 1, 2]"]
+  expect explained_by_fault(later) == ["feeder [0, 1, 2]"]
   expect sum_of(later) == "30 = 30 + 0 + 0" and is_clear(later)
 }
 
 test "the silent customers beneath a found node are charged and listed" {
   found = feeder().diagnose_with_silence([found_broken("north")], Silence { usual_cost: 4 })
-  expect faults_of(found) == ["north [0]"]
+  expect explained_by_fault(found) == ["north [0]"]
   expect found.faults[0].silent
     == ["Eve", "Fay", "Gus"].map(name => SilentCustomer { name, cost: 4 })
   expect sum_of(found) == "12 = 0 + 0 + 12" and is_clear(found)
@@ -35,7 +28,7 @@ test "the silent customers beneath a found node are charged and listed" {
 
 test "a finding outweighs a working report, and lets no other node off" {
   found = feeder().diagnose([found_broken("east"), working("Ben", 100), outage("Cleo", 10)])
-  expect faults_of(found) == ["east [0]"] and found.affected() == ["Ada", "Ben"]
+  expect explained_by_fault(found) == ["east [0]"] and found.affected() == ["Ada", "Ben"]
   expect found.doubted == [Citation { index: 1, node: "Ben" }, Citation { index: 2, node: "Cleo" }]
   expect sum_of(found) == "110 = 0 + 110 + 0" and found.ties == []
 }
@@ -43,19 +36,19 @@ test "a finding outweighs a working report, and lets no other node off" {
 test "two crews who find one customer broken are both cited, and end their silence" {
   reports = [found_broken("Gus"), found_broken("Gus")]
   found = feeder().diagnose_with_silence(reports, Silence { usual_cost: 4 })
-  expect faults_of(found) == ["Gus [0, 1]"] and found.faults[0].silent == []
+  expect explained_by_fault(found) == ["Gus [0, 1]"] and found.faults[0].silent == []
   expect sum_of(found) == "0 = 0 + 0 + 0" and is_clear(found)
 }
 
 test "found nodes come in the order of the nodes" {
   found = feeder().diagnose([found_broken("west"), found_broken("east")])
-  expect faults_of(found) == ["east [1]", "west [0]"]
+  expect explained_by_fault(found) == ["east [1]", "west [0]"]
   expect sum_of(found) == "0 = 0 + 0 + 0" and is_clear(found)
 }
 
 test "another branch can still have a tie" {
   found = feeder().diagnose([found_broken("east"), outage("Cleo", 20)])
-  expect faults_of(found) == ["east [0]"]
+  expect explained_by_fault(found) == ["east [0]"]
   expect found.doubted == [Citation { index: 1, node: "Cleo" }]
   expect sum_of(found) == "20 = 0 + 20 + 0"
   expect found.ties == [Tie { alternatives: ["west"], maybe_affected: ["Cleo", "Dev"] }]
@@ -74,7 +67,7 @@ test "a finding contradicts a certain working report at it or beneath it, but no
     ])
 
   found = feeder().diagnose([found_broken("east"), certainly_working("feeder")])
-  expect faults_of(found) == ["east [0]"]
+  expect explained_by_fault(found) == ["east [0]"]
   expect sum_of(found) == "0 = 0 + 0 + 0" and is_clear(found)
 }
 
@@ -99,30 +92,30 @@ test "a record can't say that a node was found broken, and also be working or op
 
 test "a found node gives way to a node above it that's found broken or certainly out" {
   both = feeder().diagnose([found_broken("east"), found_broken("feeder")])
-  expect faults_of(both) == ["feeder [0, 1]"]
+  expect explained_by_fault(both) == ["feeder [0, 1]"]
   expect sum_of(both) == "0 = 0 + 0 + 0" and is_clear(both)
 
   out = feeder().diagnose([found_broken("east"), certain_outage("feeder")])
-  expect faults_of(out) == ["feeder [0, 1]"]
+  expect explained_by_fault(out) == ["feeder [0, 1]"]
   expect sum_of(out) == "30 = 30 + 0 + 0" and is_clear(out)
 }
 
 test "a found node gives way to a cheaper fault above it" {
   found = feeder().diagnose([found_broken("east"), outage("Cleo", 50), outage("Eve", 50)])
-  expect faults_of(found) == ["feeder [0, 1, 2]"]
+  expect explained_by_fault(found) == ["feeder [0, 1, 2]"]
   expect sum_of(found) == "30 = 30 + 0 + 0" and is_clear(found)
 }
 
 test "a break beneath a suspected fault is listed, and is among the repairs" {
   found = feeder().diagnose([found_broken("Ada"), outage("Ben", 50)])
-  expect faults_of(found) == ["east [0, 1]"] and found.faults[0].found_broken == ["Ada"]
+  expect explained_by_fault(found) == ["east [0, 1]"] and found.faults[0].found_broken == ["Ada"]
   expect found.repairs() == ["east", "Ada"]
   expect sum_of(found) == "20 = 20 + 0 + 0" and is_clear(found)
 }
 
 test "a fault lists each break once, in the order of the nodes, and is repaired just once itself" {
   found = feeder().diagnose(["Gus", "feeder", "east", "Gus"].map(name => found_broken(name)))
-  expect faults_of(found) == ["feeder [0, 1, 2, 3]"]
+  expect explained_by_fault(found) == ["feeder [0, 1, 2, 3]"]
   expect found.faults[0].found_broken == ["feeder", "east", "Gus"]
   expect found.repairs() == ["feeder", "east", "Gus"]
   expect sum_of(found) == "0 = 0 + 0 + 0" and is_clear(found)
@@ -130,7 +123,8 @@ test "a fault lists each break once, in the order of the nodes, and is repaired 
 
 test "a fault above a found node that only ties doesn't replace it, or put it in question" {
   found = feeder().diagnose([found_broken("east"), outage("Cleo", 50), outage("Eve", 10)])
-  expect faults_of(found) == ["east [0]", "west [1]"] and sum_of(found) == "30 = 20 + 10 + 0"
+  expect explained_by_fault(found) == ["east [0]", "west [1]"]
+    and sum_of(found) == "30 = 20 + 10 + 0"
   expect found.faults[0].found_broken == ["east"] and found.faults[1].found_broken == []
   expect found.repairs() == ["east", "west"]
   expect found.doubted == [Citation { index: 2, node: "Eve" }]
@@ -140,7 +134,7 @@ test "a fault above a found node that only ties doesn't replace it, or put it in
 
 test "a tie is still given if its only fault was found broken" {
   found = feeder().diagnose([found_broken("Ada"), outage("Ben", 20)])
-  expect faults_of(found) == ["Ada [0]"] and sum_of(found) == "20 = 0 + 20 + 0"
+  expect explained_by_fault(found) == ["Ada [0]"] and sum_of(found) == "20 = 0 + 20 + 0"
   expect found.faults[0].found_broken == ["Ada"] and found.repairs() == ["Ada"]
   expect found.doubted == [Citation { index: 1, node: "Ben" }]
   expect found.ties == [Tie { alternatives: ["east"], maybe_affected: ["Ben"] }]

@@ -2,34 +2,27 @@ import faultfinder {
   Citation, Diagnosis, Exception, Report, Silence, SupplyTree, Tie, certain_outage,
   certainly_working, customer, equipment, exception, outage, source, working,
 }
-import ./feeder { feeder, sum_of }
+import ./helpers { feeder, is_clear, refusal, silent_by_fault, sum_of }
 
 fn two_calls() -> List<Report> { [outage("Ada", 50), outage("Cleo", 50)] }
-
-// Each fault, with its silent customers and their costs.
-fn faults_of(found: Diagnosis) -> List<Text> {
-  found.faults.map(fault => {
-    "{fault.node} ({fault.silent.map(each => "{each.name} {each.cost}").join(", ")})"
-  })
-}
 
 test "silence moves the blame down the tree, for one diagnosis only" {
   tree = feeder()
   found = tree.diagnose_with_silence(two_calls(), Silence { usual_cost: 4 })
-  expect faults_of(found) == ["east (Ben 4)", "west (Dev 4)"]
+  expect silent_by_fault(found) == ["east (Ben 4)", "west (Dev 4)"]
   expect found.affected() == ["Ada", "Ben", "Cleo", "Dev"]
-  expect sum_of(found) == "48 = 40 + 0 + 8" and found.doubted == [] and found.ties == []
+  expect sum_of(found) == "48 = 40 + 0 + 8" and is_clear(found)
 
   plain = tree.diagnose(two_calls())
-  expect faults_of(plain) == ["feeder (Ben 0, Dev 0, Eve 0, Fay 0, Gus 0)"]
-  expect sum_of(plain) == "30 = 30 + 0 + 0" and plain.doubted == [] and plain.ties == []
+  expect silent_by_fault(plain) == ["feeder (Ben 0, Dev 0, Eve 0, Fay 0, Gus 0)"]
+  expect sum_of(plain) == "30 = 30 + 0 + 0" and is_clear(plain)
 }
 
 test "an exception covers the customers beneath it" {
   silence = Silence { usual_cost: 4, exceptions: [exception("north", 0)] }
   found = feeder().diagnose_with_silence(two_calls(), silence)
-  expect faults_of(found) == ["feeder (Ben 4, Dev 4, Eve 0, Fay 0, Gus 0)"]
-  expect sum_of(found) == "38 = 30 + 0 + 8" and found.doubted == [] and found.ties == []
+  expect silent_by_fault(found) == ["feeder (Ben 4, Dev 4, Eve 0, Fay 0, Gus 0)"]
+  expect sum_of(found) == "38 = 30 + 0 + 8" and is_clear(found)
 }
 
 test "the nearest exception counts, in either order, and ties go by the total" {
@@ -40,7 +33,7 @@ test "the nearest exception counts, in either order, and ties go by the total" {
   }
 
   found = feeder().diagnose_with_silence(two_calls(), silence)
-  expect faults_of(found) == ["east (Ben 4)", "west (Dev 4)"]
+  expect silent_by_fault(found) == ["east (Ben 4)", "west (Dev 4)"]
   expect sum_of(found) == "48 = 40 + 0 + 8" and found.doubted == []
   expect found.ties == [
     Tie {
@@ -54,14 +47,14 @@ test "the nearest exception counts, in either order, and ties go by the total" {
 test "a report that a customer is working doesn't get them cut off" {
   reports: List<Report> = [outage("Ada", 50)] + each(List<Report>(), [working("Ben", 2)])
   found = feeder().diagnose_with_silence(reports, Silence { usual_cost: 23 })
-  expect faults_of(found) == ["Ada ()"] and found.affected() == ["Ada"]
-  expect sum_of(found) == "25 = 25 + 0 + 0" and found.doubted == [] and found.ties == []
+  expect silent_by_fault(found) == ["Ada ()"] and found.affected() == ["Ada"]
+  expect sum_of(found) == "25 = 25 + 0 + 0" and is_clear(found)
 }
 
 test "a working report counts on top of a customer's silence, and ties go by the total" {
   reports = two_calls() + [working("Ben", 1), working("north", 0)]
   found = feeder().diagnose_with_silence(reports, Silence { usual_cost: 4 })
-  expect faults_of(found) == ["west (Dev 4)", "Ada ()"] and found.repairs() == ["west", "Ada"]
+  expect silent_by_fault(found) == ["west (Dev 4)", "Ada ()"] and found.repairs() == ["west", "Ada"]
   expect sum_of(found) == "49 = 45 + 0 + 4" and found.doubted == []
   expect found.ties == [Tie { alternatives: ["east"], faults: ["Ada"], maybe_affected: ["Ben"] }]
 }
@@ -69,18 +62,18 @@ test "a working report counts on top of a customer's silence, and ties go by the
 test "an outage report that costs nothing ends a customer's silence, but a working one doesn't" {
   reports = [certain_outage("east"), outage("Ada", 0), working("Ben", 2)]
   found = feeder().diagnose_with_silence(reports, Silence { usual_cost: 4 })
-  expect faults_of(found) == ["east (Ben 4)"] and sum_of(found) == "26 = 20 + 2 + 4"
+  expect silent_by_fault(found) == ["east (Ben 4)"] and sum_of(found) == "26 = 20 + 2 + 4"
   expect found.doubted == [Citation { index: 2, node: "Ben" }] and found.ties == []
 
   plain = feeder().diagnose(reports)
-  expect faults_of(plain) == ["east (Ben 0)"] and sum_of(plain) == "22 = 20 + 2 + 0"
+  expect silent_by_fault(plain) == ["east (Ben 0)"] and sum_of(plain) == "22 = 20 + 2 + 0"
   expect plain.doubted == found.doubted and plain.ties == []
 }
 
 test "an outage report ends a customer's silence even beside a working one" {
   reports = [certain_outage("east"), outage("Ada", 1), working("Ada", 2), certain_outage("Ben")]
   found = feeder().diagnose_with_silence(reports, Silence { usual_cost: 4 })
-  expect faults_of(found) == ["east ()"] and sum_of(found) == "22 = 20 + 2 + 0"
+  expect silent_by_fault(found) == ["east ()"] and sum_of(found) == "22 = 20 + 2 + 0"
 }
 
 test "an outage report that's doubted ends a customer's silence" {
@@ -94,18 +87,18 @@ test "an outage report that's doubted ends a customer's silence" {
 test "silence never overrules a certain report, however much it costs" {
   most = 9223372036854775807
   found = feeder().diagnose_with_silence([certain_outage("north")], Silence { usual_cost: most })
-  expect faults_of(found) == ["north (Eve {most}, Fay {most}, Gus {most})"]
+  expect silent_by_fault(found) == ["north (Eve {most}, Fay {most}, Gus {most})"]
   expect found.faults[0].explains == [Citation { index: 0, node: "north" }]
   expect sum_of(found) == "27670116110564327441 = 20 + 0 + 27670116110564327421"
-  expect found.doubted == [] and found.ties == []
+  expect is_clear(found)
 }
 
 test "a customer who is the fault pays for their own silence" {
   tree =
     SupplyTree([source("plant", 60), customer("shop", "plant", 10), customer("flat", "shop", 15)])
   found = tree.diagnose_with_silence([outage("flat", 50)], Silence { usual_cost: 4 })
-  expect faults_of(found) == ["shop (shop 4)"] and found.affected() == ["shop", "flat"]
-  expect sum_of(found) == "14 = 10 + 0 + 4" and found.doubted == [] and found.ties == []
+  expect silent_by_fault(found) == ["shop (shop 4)"] and found.affected() == ["shop", "flat"]
+  expect sum_of(found) == "14 = 10 + 0 + 4" and is_clear(found)
 }
 
 test "silent customers come in the order of the nodes, and a report above them ends nothing" {
@@ -118,34 +111,40 @@ test "silent customers come in the order of the nodes, and a report above them e
   ])
 
   found = tree.diagnose_with_silence([certain_outage("shop")], Silence { usual_cost: 2 })
-  expect faults_of(found) == ["shop (attic 2, flat 2)"] and sum_of(found) == "13 = 9 + 0 + 4"
+  expect silent_by_fault(found) == ["shop (attic 2, flat 2)"] and sum_of(found) == "13 = 9 + 0 + 4"
 }
 
 test "a report about a customer doesn't stop their exception from reaching those beneath" {
   tree =
     SupplyTree([source("plant", 60), customer("shop", "plant", 10), customer("flat", "shop", 15)])
   silence = Silence { usual_cost: 4, exceptions: [exception("shop", 7)] }
-  expect faults_of(tree.diagnose_with_silence([outage("shop", 50)], silence)) == ["shop (flat 7)"]
+  expect silent_by_fault(tree.diagnose_with_silence([outage("shop", 50)], silence))
+    == ["shop (flat 7)"]
 }
 
-fn refusal(reports: [Report], names: [Str]) -> Text {
+// Diagnoses the reports with an exception at each of the nodes that are named.
+fn with_exceptions(reports: [Report], names: [Str]) -> Diagnosis {
   silence = Silence { usual_cost: 0, exceptions: names.map(name => exception(name, 1)) }
-  _ = feeder().diagnose_with_silence(reports, silence) catch e { return "{e}" }
-  "accepted"
+  feeder().diagnose_with_silence(reports, silence)
 }
 
 test "the first exception that's repeated or unknown is refused" {
-  expect refusal([], ["north", "north", "south"]) == "exception 1 repeats north"
-  expect refusal([], ["north", "south"]) == "exception 1 is about south, which isn't in the tree"
-  expect refusal([], ["south", "south"]) == "exception 0 is about south, which isn't in the tree"
-  expect refusal([], ["north", "Gus", "feeder"]) == "accepted"
+  expect refusal(() => with_exceptions([], ["north", "north", "south"]))
+    == "exception 1 repeats north"
+  expect refusal(() => with_exceptions([], ["north", "south"]))
+    == "exception 1 is about south, which isn't in the tree"
+  expect refusal(() => with_exceptions([], ["south", "south"]))
+    == "exception 0 is about south, which isn't in the tree"
+  expect refusal(() => with_exceptions([], ["north", "Gus", "feeder"])) == "accepted"
 }
 
 test "exceptions are checked before reports" {
-  expect refusal([outage("Zed", 1)], ["north", "south"])
+  expect refusal(() => with_exceptions([outage("Zed", 1)], ["north", "south"]))
     == "exception 1 is about south, which isn't in the tree"
-  expect refusal([outage("Zed", 1)], ["north"]) == "report 0 is about Zed, which isn't in the tree"
+  expect refusal(() => with_exceptions([outage("Zed", 1)], ["north"]))
+    == "report 0 is about Zed, which isn't in the tree"
 
   contradictory = [certain_outage("east"), certainly_working("Ada")]
-  expect refusal(contradictory, ["north", "north"]) == "exception 1 repeats north"
+  expect refusal(() => with_exceptions(contradictory, ["north", "north"]))
+    == "exception 1 repeats north"
 }

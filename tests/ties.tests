@@ -1,7 +1,7 @@
 import faultfinder {
   SupplyTree, Tie, certainly_working, customer, equipment, outage, source, working,
 }
-import ./town { town }
+import ./helpers { town }
 
 // Three poles in a row, which are equally likely to fail, and a customer on each.
 fn lane() -> SupplyTree {

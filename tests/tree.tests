@@ -1,9 +1,5 @@
-import faultfinder { Cost, Node, SupplyTree, TreeError, customer, equipment, source }
-
-fn refusal(nodes: [Node]) -> Text {
-  _ = SupplyTree(nodes) catch e { return "{e}" }
-  "accepted"
-}
+import faultfinder { Cost, SupplyTree, TreeError, customer, equipment, source }
+import ./helpers { refusal }
 
 test "nodes can come in any order, under several sources" {
   nodes = [
@@ -18,18 +14,22 @@ test "nodes can come in any order, under several sources" {
 test "a tree can be empty" { expect SupplyTree([]).nodes.is_empty() }
 
 test "a name can't be used twice" {
-  expect refusal([source("well", 1), customer("well", "well", 1)]) == "two nodes are named well"
+  expect refusal(() => SupplyTree([source("well", 1), customer("well", "well", 1)]))
+    == "two nodes are named well"
 }
 
 test "a parent has to be in the tree" {
-  expect refusal([source("well", 1), customer("ann", "Well", 1)])
+  expect refusal(() => SupplyTree([source("well", 1), customer("ann", "Well", 1)]))
     == "ann is supplied by Well, which isn't in the tree"
 }
 
 test "a loop is named" {
   expect SupplyTree([equipment("a", "a", 1)]) fails TreeError.supply_loop(["a"])
-  expect refusal([customer("ann", "a", 1), equipment("a", "b", 1), equipment("b", "a", 1)])
-    == "the supply runs in a loop through a, b"
+  expect refusal(() => SupplyTree([
+    customer("ann", "a", 1),
+    equipment("a", "b", 1),
+    equipment("b", "a", 1),
+  ])) == "the supply runs in a loop through a, b"
 }
 
 test "a cost can be zero, but not negative" { expect Cost.of(0) == 0 and Cost.of(-1) is none }

@@ -2,7 +2,7 @@
 import faultfinder {
   Citation, Report, ReportError, certainly_working, found_broken, outage, working,
 }
-import ./feeder { feeder }
+import ./helpers { feeder }
 
 test "a report that's given twice counts twice" {
   call = outage("Ada", 15)
