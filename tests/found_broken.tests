@@ -1,10 +1,10 @@
 import faultfinder {
   Citation, Contradiction, Report, ReportError, Silence, SilentCustomer, Tie, certain_outage,
-  certainly_working, found_broken, outage, working,
+  certainly_working, exception, found_broken, outage, working,
 }
 import sim
 import tasks
-import ./helpers { explained_by_fault, feeder, is_clear, sum_of }
+import ./helpers { explained_by_fault, feeder, is_clear, refusal, silent_by_fault, sum_of }
 
 test "a node that was found broken costs nothing, for one diagnosis only" {
   tree = feeder()
@@ -40,6 +40,14 @@ test "two crews who find one customer broken are both cited, and end their silen
   expect sum_of(found) == "0 = 0 + 0 + 0" and is_clear(found)
 }
 
+test "a customer who was found broken isn't silent, even beside a working report" {
+  reports = [found_broken("Ada"), working("Ada", 7)]
+  diagnosis = feeder().diagnose_with_silence(reports, Silence { usual_cost: 4 })
+  expect silent_by_fault(diagnosis) == ["Ada ()"] and diagnosis.repairs() == ["Ada"]
+  expect diagnosis.doubted == [Citation { index: 1, node: "Ada" }] and diagnosis.ties == []
+  expect sum_of(diagnosis) == "7 = 0 + 7 + 0"
+}
+
 test "found nodes come in the order of the nodes" {
   found = feeder().diagnose([found_broken("west"), found_broken("east")])
   expect explained_by_fault(found) == ["east [1]", "west [0]"]
@@ -69,6 +77,12 @@ test "a finding contradicts a certain working report at it or beneath it, but no
   found = feeder().diagnose([found_broken("east"), certainly_working("feeder")])
   expect explained_by_fault(found) == ["east [0]"]
   expect sum_of(found) == "0 = 0 + 0 + 0" and is_clear(found)
+}
+
+test "a contradiction with a node that was found broken is worded as for a certain outage" {
+  reports = [outage("Cleo", 50), found_broken("east"), certainly_working("Ada")]
+  expect refusal(() => feeder().diagnose(reports))
+    == "report 1 is certain that east is out, but report 2 is certain that Ada is working"
 }
 
 test "a finding about an unknown node is refused" {
@@ -113,6 +127,17 @@ test "a break beneath a suspected fault is listed, and is among the repairs" {
   expect sum_of(found) == "20 = 20 + 0 + 0" and is_clear(found)
 }
 
+test "the repairs go fault by fault, each before the nodes that were found broken beneath it" {
+  reports = [found_broken("Gus"), found_broken("Ada"), outage("Eve", 50), outage("Ben", 50)]
+  silence = Silence { usual_cost: 4, exceptions: [exception("west", 10)] }
+  diagnosis = feeder().diagnose_with_silence(reports, silence)
+  expect explained_by_fault(diagnosis) == ["east [1, 3]", "north [0, 2]"]
+  expect silent_by_fault(diagnosis) == ["east ()", "north (Fay 4)"]
+  expect diagnosis.faults[0].found_broken == ["Ada"] and diagnosis.faults[1].found_broken == ["Gus"]
+  expect diagnosis.repairs() == ["east", "Ada", "north", "Gus"]
+  expect sum_of(diagnosis) == "44 = 40 + 0 + 4" and is_clear(diagnosis)
+}
+
 test "a fault lists each break once, in the order of the nodes, and is repaired just once itself" {
   found = feeder().diagnose(["Gus", "feeder", "east", "Gus"].map(name => found_broken(name)))
   expect explained_by_fault(found) == ["feeder [0, 1, 2, 3]"]
@@ -138,4 +163,14 @@ test "a tie is still given if its only fault was found broken" {
   expect found.faults[0].found_broken == ["Ada"] and found.repairs() == ["Ada"]
   expect found.doubted == [Citation { index: 1, node: "Ben" }]
   expect found.ties == [Tie { alternatives: ["east"], maybe_affected: ["Ben"] }]
+}
+
+test "a tie can put a fault in question, but not the node that was found broken beneath it" {
+  diagnosis = feeder().diagnose([found_broken("Ada"), outage("Ben", 50), outage("Cleo", 10)])
+  expect diagnosis.suspects() == ["east"] and diagnosis.faults[0].found_broken == ["Ada"]
+  expect diagnosis.repairs() == ["east", "Ada"] and sum_of(diagnosis) == "30 = 20 + 10 + 0"
+  expect diagnosis.doubted == [Citation { index: 2, node: "Cleo" }]
+
+  maybe_affected: List<Text> = ["Cleo", "Dev", "Eve", "Fay", "Gus"]
+  expect diagnosis.ties == [Tie { alternatives: ["feeder"], faults: ["east"], maybe_affected }]
 }

@@ -122,6 +122,23 @@ test "a report about a customer doesn't stop their exception from reaching those
     == ["shop (flat 7)"]
 }
 
+test "an exception about a customer who called changes nothing" {
+  calls = [outage("Ada", 50)]
+  silence = Silence { usual_cost: 4, exceptions: [exception("Ada", 1_000)] }
+  diagnosis = feeder().diagnose_with_silence(calls, silence)
+  expect silent_by_fault(diagnosis) == ["east (Ben 4)"]
+  expect sum_of(diagnosis) == "24 = 20 + 0 + 4" and is_clear(diagnosis)
+  expect diagnosis == feeder().diagnose_with_silence(calls, Silence { usual_cost: 4 })
+}
+
+test "an exception at one source doesn't reach the customers of another" {
+  tree = SupplyTree(feeder().nodes + [source("well", 10), customer("Hal", "well", 25)])
+  silence = Silence { usual_cost: 1, exceptions: [exception("feeder", 9)] }
+  diagnosis = tree.diagnose_with_silence([certain_outage("well"), certain_outage("west")], silence)
+  expect silent_by_fault(diagnosis) == ["west (Cleo 9, Dev 9)", "well (Hal 1)"]
+  expect sum_of(diagnosis) == "49 = 30 + 0 + 19" and is_clear(diagnosis)
+}
+
 // Diagnoses the reports with an exception at each of the nodes that are named.
 fn with_exceptions(reports: [Report], names: [Str]) -> Diagnosis {
   silence = Silence { usual_cost: 0, exceptions: names.map(name => exception(name, 1)) }
