@@ -208,7 +208,7 @@ pub data Diagnosis {
   cost_of_doubts: i128 = 0,
   cost_of_silence: i128 = 0,
   faults: List<Fault>,
-  // Outage reports that no fault explains, and working ones that it denies.
+  // The outage reports that no fault explains, and the working reports at or beneath a fault.
   doubted: List<Citation>,
   ties: List<Tie>,  // In the order of each branch's first node, whether or not the tie names it.
 }

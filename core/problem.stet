@@ -189,17 +189,3 @@ pub proof fn supplies_is_transitive(problem: Problem, upper: Int, middle: Int, l
     supplies_is_transitive(problem, upper, middle, parent)
   }
 }
-
-// A contradiction is a fair reason to refuse, since every explanation would overrule one of the
-// pair.
-pub proof fn contradiction_has_no_explanation(
-  problem: Problem,
-  outage: Int,
-  working: Int,
-  failed: [Bool],
-) {
-  require problem.contradict(outage, working)
-  claim not problem.allows(failed)
-
-  outage_spreads_down(problem, failed, problem.reports[outage].node, problem.reports[working].node)
-}

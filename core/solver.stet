@@ -46,15 +46,7 @@ pub fn solve(problem: Problem, certain: Certainties) -> Solution {
     }
   }
 
-  // Just the nodes that are out have a cause, which is a fault at them or above them.
-  claim result.causes.size == problem.links.size
-  claim every node, cause in result.causes {
-    (cause is not none) == problem.is_out(result.is_fault, node)
-      and if cause is some(fault) {
-        result.is_fault.get(fault) == true and problem.supplies(fault, node)
-      }
-  }
-
+  // A node's cause is the fault at it or above it, so just the nodes that are out have one.
   claim problem.groups_by_top(result.is_fault, result.causes)
 
   // Just the overruled reports are doubted, once each and in order, so an outage report is either
@@ -71,31 +63,17 @@ pub fn solve(problem: Problem, certain: Certainties) -> Solution {
     }
   }
 
-  // Each alternative is a node that's working here, and blaming it is just as cheap.
-  claim result.is_alternative.size == problem.links.size
-  claim every node, is_alternative in result.is_alternative {
-    if is_alternative {
-      not problem.is_out(result.is_fault, node)
-        and problem.is_cheapest(problem.blaming(result.is_fault, node))
-    }
-  }
-
-  // Every such node is an alternative.
+  // The alternatives are just the nodes that are working here, and would be as cheap to blame.
   claim result.has_every_alternative(problem)
 
   // Any other cheapest explanation cuts off at least as much, blames only faults and alternatives
   // (apart from nodes that it has cut off), and outside the ties, has every fault that this one
   // has.
-  claim result.tie_heads.size == problem.links.size
   claim every other: List<Bool> {
     if problem.is_cheapest(other) { result.differs_only_in_ties(problem, other) }
   }
 
   // Just the nodes at or beneath an alternative are in a tie, and it's the highest one's tie.
-  claim every node, head in result.tie_heads {
-    (head is not none) == problem.is_out(result.is_alternative, node)
-  }
-
   claim problem.groups_by_top(result.is_alternative, result.tie_heads)
 
   (choices, cost) = pass_up(problem, certain)
