@@ -96,8 +96,8 @@ pub fn SupplyTree.new(take nodes: List<Node>) -> SupplyTree fails TreeError {
     parent_rows.push(parent_row(node, row_named))
   }
 
-  rows = order.parents_first(parent_rows) catch found {
-    fail :supply_loop(found.rows.map(row => nodes[row].name))
+  rows = order.parents_first(parent_rows) catch ring {
+    fail :supply_loop(ring.rows.map(row => nodes[row].name))
   }
 
   var position_of_row = List.filled(nodes.size, Size(0))
@@ -494,7 +494,7 @@ pub fn SupplyTree.diagnose_with_silence(self, reports: [Report], silence: Silenc
   proof alternatives_agree(self, reports, silence, problem, solution)
   proof others_agree(self, reports, silence, problem, solution)
   proof breaks_agree(self, reports, is_found_broken)
-  found = Diagnosis {
+  diagnosis = Diagnosis {
     cost: solution.cost,
     cost_of_faults: solution.cost_of_faults,
     cost_of_doubts: solution.cost_of_doubts,
@@ -504,17 +504,17 @@ pub fn SupplyTree.diagnose_with_silence(self, reports: [Report], silence: Silenc
     ties: @ties_in(solution, is_found_broken),
   }
 
-  proof silent_lists_agree(self, reports, silence, problem, found.faults)
-  proof silent_are_listed_once(self, reports, silence, found.faults)
-  proof lists_add_up(self, reports, silence, found.faults)
-  proof no_outage_is_lost(self, reports, found)
-  proof findings_are_cited(self, reports, found)
-  proof findings_are_kept(self, reports, silence, found.suspects())
-  proof repairs_agree(self, reports, found)
-  proof ties_name_no_breaks(self, reports, silence, found)
-  proof flat_lists_agree(self, reports, silence, found)
-  proof flat_lists_have_no_repeats(self, reports, silence, found)
-  found
+  proof silent_lists_agree(self, reports, silence, problem, diagnosis.faults)
+  proof silent_are_listed_once(self, reports, silence, diagnosis.faults)
+  proof lists_add_up(self, reports, silence, diagnosis.faults)
+  proof no_outage_is_lost(self, reports, diagnosis)
+  proof findings_are_cited(self, reports, diagnosis)
+  proof findings_are_kept(self, reports, silence, diagnosis.suspects())
+  proof repairs_agree(self, reports, diagnosis)
+  proof ties_name_no_breaks(self, reports, silence, diagnosis)
+  proof flat_lists_agree(self, reports, silence, diagnosis)
+  proof flat_lists_have_no_repeats(self, reports, silence, diagnosis)
+  diagnosis
 }
 
 // One more report that a node is working, anywhere in the list, never adds an affected customer.

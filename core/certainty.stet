@@ -31,33 +31,33 @@ pub fn conflicts(problem: Problem, certain: Certainties) -> List<Conflict> {
     }
   }
 
-  var found = Set<Conflict>()
+  var pairs = Set<Conflict>()
   for at, report in problem.reports {
-    invariant every pair in found { problem.contradict(pair.outage, pair.working) }
+    invariant every pair in pairs { problem.contradict(pair.outage, pair.working) }
     invariant every done in 0..at {
       if problem.reports[done].is_certainly_out()
           and certain.working_beneath[problem.reports[done].node] is some(working) {
-        found.has(Conflict { outage: done, working })
+        pairs.has(Conflict { outage: done, working })
       }
     }
 
     invariant every done in 0..at {
       if problem.reports[done].is_certainly_working()
           and certain.outage_above[problem.reports[done].node] is some(outage) {
-        found.has(Conflict { outage, working: done })
+        pairs.has(Conflict { outage, working: done })
       }
     }
 
     if report.is_certainly_out() and certain.working_beneath[report.node] is some(working) {
-      found.add(Conflict { outage: at, working })
+      pairs.add(Conflict { outage: at, working })
     }
 
     if report.is_certainly_working() and certain.outage_above[report.node] is some(outage) {
-      found.add(Conflict { outage, working: at })
+      pairs.add(Conflict { outage, working: at })
     }
   }
 
-  found.keys()
+  pairs.keys()
 }
 
 // Finds, for each node, a certain outage report at it or above it.
@@ -65,12 +65,12 @@ fn outages_above(problem: Problem) -> List<Size?> {
   claim result.size == problem.links.size
   claim every node, report in result { is_outage_above(problem, node, report) }
 
-  var found = certain_reports(problem, is_working: false)
+  var above = certain_reports(problem, is_working: false)
   for node, link in problem.links {
-    if link.parent is some(parent) and found[node] is none { found[node] = found[parent] }
+    if link.parent is some(parent) and above[node] is none { above[node] = above[parent] }
   }
 
-  found
+  above
 }
 
 // Finds, for each node, a certain working report at it or beneath it.
@@ -78,49 +78,49 @@ fn working_beneath(problem: Problem) -> List<Size?> {
   claim result.size == problem.links.size
   claim every node, report in result { is_working_beneath(problem, node, report) }
 
-  var found = certain_reports(problem, is_working: true)
-  spec own = found
+  var beneath = certain_reports(problem, is_working: true)
+  spec own = beneath
   for node, link in reverse problem.links {
-    invariant every each, report in found {
+    invariant every each, report in beneath {
       if report is some(at) { problem.forces_working(at, each) }
     }
 
     invariant every each, report in own {
-      if report is not none { found[each] is not none }
+      if report is not none { beneath[each] is not none }
     }
 
     // Each node that's done has passed its report on to its parent.
-    invariant every done in node..found.size {
-      if found[done] is not none and problem.parent(done) is some(parent) {
-        found[parent] is not none
+    invariant every done in node..beneath.size {
+      if beneath[done] is not none and problem.parent(done) is some(parent) {
+        beneath[parent] is not none
       }
     }
 
-    if link.parent is some(parent) and found[parent] is none {
-      if found[node] is some(at) {
+    if link.parent is some(parent) and beneath[parent] is none {
+      if beneath[node] is some(at) {
         proof supplies_is_transitive(problem, parent, node, problem.reports[at].node)
       }
 
-      found[parent] = found[node]
+      beneath[parent] = beneath[node]
     }
   }
 
-  prove every node in 0..found.size {
+  prove every node in 0..beneath.size {
     every at in 0..problem.reports.size {
-      if problem.forces_working(at, node) { found[node] is not none }
+      if problem.forces_working(at, node) { beneath[node] is not none }
     }
   } by {
-    reaches_up(problem, found, node, problem.reports[at].node)
+    reaches_up(problem, beneath, node, problem.reports[at].node)
   }
 
-  found
+  beneath
 }
 
 // Finds, for each node, a certain report of one kind about that very node.
 fn certain_reports(problem: Problem, is_working: Bool) -> List<Size?> {
   claim result.size == problem.links.size
-  claim every node, found in result {
-    if found is some(at) {
+  claim every node, report in result {
+    if report is some(at) {
       at < problem.reports.size
         and problem.reports[at] == Evidence { node, is_working, doubt_cost: :certain }
     }
@@ -132,12 +132,12 @@ fn certain_reports(problem: Problem, is_working: Bool) -> List<Size?> {
     }
   }
 
-  var found = List<Size?>.filled(problem.links.size, none)
+  var own = List<Size?>.filled(problem.links.size, none)
   for at, report in problem.reports {
-    if report.doubt_cost is :certain and report.is_working == is_working { found[report.node] = at }
+    if report.doubt_cost is :certain and report.is_working == is_working { own[report.node] = at }
   }
 
-  found
+  own
 }
 
 pub spec fn Certainties.describes(self, problem: Problem) -> Bool {
@@ -147,29 +147,29 @@ pub spec fn Certainties.describes(self, problem: Problem) -> Bool {
     and every node, report in @working_beneath { is_working_beneath(problem, node, report) }
 }
 
-spec fn is_outage_above(problem: Problem, node: Int, found: Size?) -> Bool {
-  if found is some(at) { return problem.forces_out(at, node) }
+spec fn is_outage_above(problem: Problem, node: Int, report: Size?) -> Bool {
+  if report is some(at) { return problem.forces_out(at, node) }
   every at in 0..problem.reports.size { not problem.forces_out(at, node) }
 }
 
-spec fn is_working_beneath(problem: Problem, node: Int, found: Size?) -> Bool {
-  if found is some(at) { return problem.forces_working(at, node) }
+spec fn is_working_beneath(problem: Problem, node: Int, report: Size?) -> Bool {
+  if report is some(at) { return problem.forces_working(at, node) }
   every at in 0..problem.reports.size { not problem.forces_working(at, node) }
 }
 
 // What's passed from each node to its parent reaches every node above.
-proof fn reaches_up(problem: Problem, found: [Size?], upper: Int, lower: Int) {
-  require found.size == problem.links.size, 0 <= lower < found.size
-  require every node in 0..found.size {
-    if found[node] is not none and problem.parent(node) is some(parent) {
-      found[parent] is not none
+proof fn reaches_up(problem: Problem, beneath: [Size?], upper: Int, lower: Int) {
+  require beneath.size == problem.links.size, 0 <= lower < beneath.size
+  require every node in 0..beneath.size {
+    if beneath[node] is not none and problem.parent(node) is some(parent) {
+      beneath[parent] is not none
     }
   }
 
   decreases lower
-  claim if problem.supplies(upper, lower) and found[lower] is not none {
-    upper >= 0 and found[upper] is not none
+  claim if problem.supplies(upper, lower) and beneath[lower] is not none {
+    upper >= 0 and beneath[upper] is not none
   }
 
-  if problem.parent(lower) is some(parent) { reaches_up(problem, found, upper, parent) }
+  if problem.parent(lower) is some(parent) { reaches_up(problem, beneath, upper, parent) }
 }

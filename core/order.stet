@@ -15,10 +15,10 @@ pub fn parents_first(parents: [Size?]) -> List<Size> fails Loop {
       and every row in 0..parents.size { result.has(row) }
   }
 
-  claim if fails Loop(found) {
-    is_climb(parents, found.rows)
-      and found.rows.size > 0
-      and parents[found.rows[found.rows.size - 1]] == found.rows[0]
+  claim if fails Loop(ring) {
+    is_climb(parents, ring.rows)
+      and ring.rows.size > 0
+      and parents[ring.rows[ring.rows.size - 1]] == ring.rows[0]
   }
 
   var order = List<Size>(), path = List<Size>()

@@ -7,13 +7,11 @@ test "a loop leaves out the rows that only hang from it" {
   expect parents_first([1, 2, 3, 1]) fails Loop { rows: [1, 2, 3] }
 }
 
-test "every row follows its parent, or else a real loop is found" (picks: List<u8?>) {
+test "every row follows its parent, or else a real loop is named" (picks: List<u8?>) {
   parents: List<Size?> = picks.map(pick => pick.map(n => Size(Int(n) % picks.size)))
-  order = parents_first(parents) catch found {
-    expect not found.rows.is_empty()
-    for at, row in found.rows {
-      expect parents[row] == found.rows[(at + 1) % found.rows.size]
-    }
+  order = parents_first(parents) catch ring {
+    expect not ring.rows.is_empty()
+    for at, row in ring.rows { expect parents[row] == ring.rows[(at + 1) % ring.rows.size] }
 
     return
   }

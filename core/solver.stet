@@ -216,7 +216,7 @@ fn choose(certain: Certainties, node: Size, if_failed: i128, if_working: i128) -
 fn pass_down(problem: Problem, is_marked: [Bool]) -> List<Size?> {
   proved require is_marked.size == problem.links.size
   claim result.size == problem.links.size
-  claim every node, found in result { is_highest(problem, is_marked, node, found) }
+  claim every node, top in result { is_highest(problem, is_marked, node, top) }
   claim problem.groups_by_top(is_marked, result)
 
   var highest = List<Size?>()

@@ -8,9 +8,9 @@ spec fn indexes_names(nodes: [Node], row_named: Map<Text, Size>) -> Bool {
     and every name, row in row_named { row < nodes.size and nodes[row].name == name }
 }
 
-spec fn is_parent_row(node: Node, row_named: Map<Text, Size>, found: Size?) -> Bool {
-  parent = node.parent else return found is none
-  found is not none and found == row_named.get(parent)
+spec fn is_parent_row(node: Node, row_named: Map<Text, Size>, row: Size?) -> Bool {
+  parent = node.parent else return row is none
+  row is not none and row == row_named.get(parent)
 }
 
 // Whether each row has a position of its own, and each position has a row.

@@ -29,29 +29,34 @@ proof fn ties_have_the_alternatives(
   prove every tie in ties { not tie.alternatives.has(name) or alternatives.has(name) }
 }
 
-proof fn flat_lists_agree(tree: SupplyTree, reports: [Report], silence: Silence, found: Diagnosis) {
-  spec faults = found.faults.map(fault => fault.node)
+proof fn flat_lists_agree(
+  tree: SupplyTree,
+  reports: [Report],
+  silence: Silence,
+  diagnosis: Diagnosis,
+) {
+  spec faults = diagnosis.faults.map(fault => fault.node)
   spec breaks = tree.breaks(reports)
   spec alternatives = tree.alternatives_to(reports, silence, faults)
 
-  require every fault in found.faults {
+  require every fault in diagnosis.faults {
     fault.customers == tree.customers_of(fault.node, tree.nodes)
   }
 
-  require tree.lists_ties(faults, breaks, alternatives, found.ties)
+  require tree.lists_ties(faults, breaks, alternatives, diagnosis.ties)
 
   claim every row, node in tree.nodes {
-    found.faults.flat_map(fault => fault.customers).has(node.name)
+    diagnosis.faults.flat_map(fault => fault.customers).has(node.name)
       == (node.is_customer and tree.is_out(faults, node.name))
   } by {
-    affected_are_cut_off(tree, found.faults, row)
+    affected_are_cut_off(tree, diagnosis.faults, row)
   }
 
   claim every node in tree.nodes {
-    found.ties.flat_map(tie => tie.alternatives).has(node.name)
+    diagnosis.ties.flat_map(tie => tie.alternatives).has(node.name)
       == tree.is_alternative(reports, silence, faults, node.name)
   } by {
-    ties_have_the_alternatives(tree, faults, breaks, alternatives, found.ties, node.name)
+    ties_have_the_alternatives(tree, faults, breaks, alternatives, diagnosis.ties, node.name)
   }
 }
 
@@ -173,24 +178,25 @@ proof fn flat_lists_have_no_repeats(
   tree: SupplyTree,
   reports: [Report],
   silence: Silence,
-  found: Diagnosis,
+  diagnosis: Diagnosis,
 ) {
-  spec faults = found.faults.map(fault => fault.node)
+  spec faults = diagnosis.faults.map(fault => fault.node)
   spec breaks = tree.breaks(reports)
   spec alternatives = tree.alternatives_to(reports, silence, faults)
 
   require faults == names_where(tree.nodes, node => faults.has(node.name))
   require every fault in faults { tree.is_highest(faults, fault) }
-  require every fault in found.faults {
+  require every fault in diagnosis.faults {
     fault.customers == tree.customers_of(fault.node, tree.nodes)
   }
 
-  require tree.lists_ties(faults, breaks, alternatives, found.ties), tree.are_in_order(found.ties)
+  require tree.lists_ties(faults, breaks, alternatives, diagnosis.ties),
+    tree.are_in_order(diagnosis.ties)
 
-  claim names_once(tree.nodes, found.faults.flat_map(fault => fault.customers))
-  claim names_once(tree.nodes, found.ties.flat_map(tie => tie.alternatives))
+  claim names_once(tree.nodes, diagnosis.faults.flat_map(fault => fault.customers))
+  claim names_once(tree.nodes, diagnosis.ties.flat_map(tie => tie.alternatives))
 
   some_names_once(tree, node => faults.has(node.name))
-  affected_once(tree, found.faults)
-  alternatives_once(tree, faults, breaks, alternatives, found.ties)
+  affected_once(tree, diagnosis.faults)
+  alternatives_once(tree, faults, breaks, alternatives, diagnosis.ties)
 }

@@ -10,16 +10,16 @@ spec fn SupplyTree.marks_found(self, reports: [Report], is_marked: [Bool]) -> Bo
 }
 
 // A finding is a certain outage, so there's a fault at it or above it.
-proof fn findings_are_cited(tree: SupplyTree, reports: [Report], found: Diagnosis) {
-  spec faults = found.faults.map(fault => fault.node)
+proof fn findings_are_cited(tree: SupplyTree, reports: [Report], diagnosis: Diagnosis) {
+  spec faults = diagnosis.faults.map(fault => fault.node)
 
   require tree.allows(reports, faults)
-  require cites_just(found.doubted, reports, report => tree.overrules(faults, report))
-  require every fault in found.faults { tree.lists_outages(reports, fault) }
+  require cites_just(diagnosis.doubted, reports, report => tree.overrules(faults, report))
+  require every fault in diagnosis.faults { tree.lists_outages(reports, fault) }
 
   claim every index, report in reports {
     if report.is_found_broken {
-      not cites(found.doubted, index) and any fault in found.faults {
+      not cites(diagnosis.doubted, index) and any fault in diagnosis.faults {
         tree.supplies(fault.node, report.node) and cites(fault.explains, index)
       }
     }

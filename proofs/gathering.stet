@@ -1,4 +1,4 @@
-// Why the faults and the ties list what the core found.
+// Why the faults and the ties list what the core worked out.
 
 part of faultfinder
 
@@ -9,7 +9,7 @@ spec fn SupplyTree.has_position(self, names: [Text], position: Int) -> Bool {
 // Whether `tops` gives, for each node, the position of the highest of `names` at it or above it.
 spec fn SupplyTree.groups(self, names: [Text], tops: [Size?]) -> Bool {
   tops.size == @nodes.size
-    and (every found in tops { found is not some(top) or @has_position(names, top) })
+    and (every entry in tops { entry is not some(top) or @has_position(names, top) })
     and every row, node in @nodes {
       every top_row, top in @nodes {
         (tops[@position_of_row[row]] == @position_of_row[top_row])
@@ -80,10 +80,10 @@ proof fn groups_agree(tree: SupplyTree, problem: Problem, is_marked: [Bool], top
     supplies_agrees(tree, problem, top.name, node.name)
   }
 
-  prove every found in tops {
-    if found is some(top) { tree.has_position(names, top) }
+  prove every entry in tops {
+    if entry is some(top) { tree.has_position(names, top) }
   } by {
-    if found is some(top) { marked_has_name(tree, is_marked, top) }
+    if entry is some(top) { marked_has_name(tree, is_marked, top) }
   }
 }
 
@@ -106,14 +106,15 @@ proof fn faults_are_not_nested(tree: SupplyTree, problem: Problem, is_fault: [Bo
 }
 
 // An outage report is doubted just if no fault is at it or above it, and explained just if one is.
-proof fn no_outage_is_lost(tree: SupplyTree, reports: [Report], found: Diagnosis) {
-  spec faults = found.faults.map(fault => fault.node)
+proof fn no_outage_is_lost(tree: SupplyTree, reports: [Report], diagnosis: Diagnosis) {
+  spec faults = diagnosis.faults.map(fault => fault.node)
 
-  require cites_just(found.doubted, reports, report => tree.overrules(faults, report))
-  require every fault in found.faults { tree.lists_outages(reports, fault) }
+  require cites_just(diagnosis.doubted, reports, report => tree.overrules(faults, report))
+  require every fault in diagnosis.faults { tree.lists_outages(reports, fault) }
 
   claim every index, report in reports {
     report.is_working
-      or cites(found.doubted, index) != any fault in found.faults { cites(fault.explains, index) }
+      or cites(diagnosis.doubted, index)
+        != any fault in diagnosis.faults { cites(fault.explains, index) }
   }
 }

@@ -78,13 +78,13 @@ proof fn repairs_once(tree: SupplyTree, reports: [Report], faults: [Fault]) {
   joined_names_once(tree.nodes, faults, fault => fault.repairs())
 }
 
-proof fn repairs_agree(tree: SupplyTree, reports: [Report], found: Diagnosis) {
-  spec names = found.faults.map(fault => fault.node)
-  spec repairs = found.faults.flat_map(fault => fault.repairs())
+proof fn repairs_agree(tree: SupplyTree, reports: [Report], diagnosis: Diagnosis) {
+  spec names = diagnosis.faults.map(fault => fault.node)
+  spec repairs = diagnosis.faults.flat_map(fault => fault.repairs())
 
   require names == names_where(tree.nodes, node => names.has(node.name))
   require tree.allows(reports, names), every name in names { tree.is_highest(names, name) }
-  require every fault in found.faults {
+  require every fault in diagnosis.faults {
     fault.found_broken == tree.breaks_under(reports, fault.node, tree.nodes)
   }
 
@@ -92,10 +92,10 @@ proof fn repairs_agree(tree: SupplyTree, reports: [Report], found: Diagnosis) {
   claim every row, node in tree.nodes {
     repairs.has(node.name) == (names.has(node.name) or was_found_broken(reports, node.name))
   } by {
-    repairs_have_node(tree, reports, found.faults, row)
+    repairs_have_node(tree, reports, diagnosis.faults, row)
   }
 
-  repairs_once(tree, reports, found.faults)
+  repairs_once(tree, reports, diagnosis.faults)
 }
 
 // A tie's faults leave the breaks out. A break is already cut off, so it's no alternative either.
@@ -103,15 +103,15 @@ proof fn ties_name_no_breaks(
   tree: SupplyTree,
   reports: [Report],
   silence: Silence,
-  found: Diagnosis,
+  diagnosis: Diagnosis,
 ) {
-  spec faults = found.faults.map(fault => fault.node)
+  spec faults = diagnosis.faults.map(fault => fault.node)
   spec alternatives = tree.alternatives_to(reports, silence, faults)
 
   require tree.allows(reports, faults)
-  require tree.lists_ties(faults, tree.breaks(reports), alternatives, found.ties)
+  require tree.lists_ties(faults, tree.breaks(reports), alternatives, diagnosis.ties)
 
-  claim every tie in found.ties {
+  claim every tie in diagnosis.ties {
     every name in tie.faults + tie.alternatives { not was_found_broken(reports, name) }
   }
 
@@ -120,11 +120,11 @@ proof fn ties_name_no_breaks(
   }
 
   prove every name in alternatives { not was_found_broken(reports, name) }
-  prove every tie in found.ties {
+  prove every tie in diagnosis.ties {
     every name in tie.faults { not was_found_broken(reports, name) }
   }
 
-  prove every tie in found.ties {
+  prove every tie in diagnosis.ties {
     every name in tie.alternatives { alternatives.has(name) }
   }
 }

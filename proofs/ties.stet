@@ -1,4 +1,4 @@
-// Why the ties list what the core found.
+// Why the ties list what the core worked out.
 
 part of faultfinder
 

@@ -20,10 +20,10 @@ fn broom() -> SupplyTree {
 }
 
 fn every_pole_ties_with_every_home(tree: SupplyTree) {
-  found = tree.diagnose(List.filled_by(half, n => outage("home {n}", 2)))
-  confirm(found.cost == half and found.faults.size == half, "every home is a fault")
+  diagnosis = tree.diagnose(List.filled_by(half, n => outage("home {n}", 2)))
+  confirm(diagnosis.cost == half and diagnosis.faults.size == half, "every home is a fault")
   confirm(
-    found.ties.size == 1 and found.alternatives().size == half,
+    diagnosis.ties.size == 1 and diagnosis.alternatives().size == half,
     "every pole is an alternative",
   )
 }
@@ -55,9 +55,15 @@ fn few_calls_locate_feeders() {
     }
   }
 
-  found = SupplyTree(nodes).diagnose(reports)
-  confirm(found.suspects() == List.filled_by(10, n => "feeder {n * 100}"), "ten feeders are faults")
-  confirm(found.affected().size == 10_000 and found.doubted.is_empty(), "their homes are affected")
+  diagnosis = SupplyTree(nodes).diagnose(reports)
+  confirm(
+    diagnosis.suspects() == List.filled_by(10, n => "feeder {n * 100}"),
+    "ten feeders are faults",
+  )
+  confirm(
+    diagnosis.affected().size == 10_000 and diagnosis.doubted.is_empty(),
+    "their homes are affected",
+  )
 }
 
 // A chain of customers, where every second one has an exception and only the first is heard from.
@@ -68,17 +74,17 @@ fn a_chain_is_silent() {
   for n in 1..2 * half { nodes.push(customer("home {n}", "home {n - 1}", 5)) }
   exceptions = List.filled_by(half, n => exception("home {2 * n + 1}", 3))
   silence = Silence { usual_cost: 1, exceptions }
-  found = SupplyTree(nodes).diagnose_with_silence([certain_outage("home 0")], silence)
-  confirm(found.suspects() == ["home 0"], "the first home is the fault")
-  confirm(found.doubted.is_empty() and found.ties.is_empty(), "nothing is doubted or tied")
+  diagnosis = SupplyTree(nodes).diagnose_with_silence([certain_outage("home 0")], silence)
+  confirm(diagnosis.suspects() == ["home 0"], "the first home is the fault")
+  confirm(diagnosis.doubted.is_empty() and diagnosis.ties.is_empty(), "nothing is doubted or tied")
 
-  silent = found.faults[0].silent
+  silent = diagnosis.faults[0].silent
   confirm(
     silent.size == 999_999 and silent.all(each => each.cost == 3),
     "the rest are silent, at 3",
   )
   confirm(
-    (found.cost, found.cost_of_faults, found.cost_of_doubts, found.cost_of_silence)
+    (diagnosis.cost, diagnosis.cost_of_faults, diagnosis.cost_of_doubts, diagnosis.cost_of_silence)
       == (3_000_002, 5, 0, 2_999_997),
     "3000002 = 5 + 0 + 2999997",
   )
@@ -86,20 +92,26 @@ fn a_chain_is_silent() {
 
 fn one_far_exception_reaches_every_home(tree: SupplyTree) {
   silence = Silence { usual_cost: 1, exceptions: [exception("pole 0", 7)] }
-  found = tree.diagnose_with_silence([certain_outage("pole 1")], silence)
-  confirm(found.cost_of_silence == 7 * half, "every home pays the exception's cost")
+  diagnosis = tree.diagnose_with_silence([certain_outage("pole 1")], silence)
+  confirm(diagnosis.cost_of_silence == 7 * half, "every home pays the exception's cost")
 }
 
 fn every_home_is_found_broken(tree: SupplyTree) {
-  found = tree.diagnose(List.filled_by(half, n => found_broken("home {n}")))
-  confirm(found.cost == 0 and found.faults.size == half, "every home is a fault, at no cost")
-  confirm(found.doubted.is_empty() and found.ties.is_empty(), "nothing is doubted or tied")
+  diagnosis = tree.diagnose(List.filled_by(half, n => found_broken("home {n}")))
+  confirm(
+    diagnosis.cost == 0 and diagnosis.faults.size == half,
+    "every home is a fault, at no cost",
+  )
+  confirm(diagnosis.doubted.is_empty() and diagnosis.ties.is_empty(), "nothing is doubted or tied")
 }
 
 fn every_node_is_found_broken(tree: SupplyTree) {
-  found = tree.diagnose(tree.nodes.map(node => found_broken(node.name)))
-  confirm(found.cost == 0 and found.suspects() == ["pole 0"], "the source is the fault, at no cost")
-  confirm(found.faults[0].explains.size == 2 * half, "it cites every report")
+  diagnosis = tree.diagnose(tree.nodes.map(node => found_broken(node.name)))
+  confirm(
+    diagnosis.cost == 0 and diagnosis.suspects() == ["pole 0"],
+    "the source is the fault, at no cost",
+  )
+  confirm(diagnosis.faults[0].explains.size == 2 * half, "it cites every report")
 }
 
 // The chain is listed from its far end up, so the source is the last break, but the first repair.
@@ -108,12 +120,15 @@ fn a_chain_is_found_broken() {
   for n in reverse 1..2 * half { nodes.push(equipment("pole {n}", "pole {n - 1}", 5)) }
   nodes.push(source("pole 0", 5))
   names = nodes.map(node => node.name)
-  found = SupplyTree(nodes).diagnose(names.map(name => found_broken(name)))
-  confirm(found.cost == 0 and found.suspects() == ["pole 0"], "the source is the fault, at no cost")
-  confirm(found.doubted.is_empty() and found.ties.is_empty(), "nothing is doubted or tied")
-  confirm(found.faults[0].found_broken == names, "it lists every node, with itself last")
+  diagnosis = SupplyTree(nodes).diagnose(names.map(name => found_broken(name)))
+  confirm(
+    diagnosis.cost == 0 and diagnosis.suspects() == ["pole 0"],
+    "the source is the fault, at no cost",
+  )
+  confirm(diagnosis.doubted.is_empty() and diagnosis.ties.is_empty(), "nothing is doubted or tied")
+  confirm(diagnosis.faults[0].found_broken == names, "it lists every node, with itself last")
 
-  repairs = found.repairs()
+  repairs = diagnosis.repairs()
   confirm(
     repairs[0] == "pole 0" and repairs[1..] == names[..names.size - 1],
     "the repairs are the source, and then the rest from the far end up",

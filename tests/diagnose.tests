@@ -10,26 +10,27 @@ test "no reports, no faults" {
 }
 
 test "one call points to the caller's own line" {
-  found = town().diagnose([outage("ann", 8)])
-  expect found.suspects() == ["ann"] and found.affected() == ["ann"] and found.cost == 6
+  diagnosis = town().diagnose([outage("ann", 8)])
+  expect diagnosis.suspects() == ["ann"] and diagnosis.affected() == ["ann"] and diagnosis.cost == 6
 }
 
 test "two calls point to their main, and a silent neighbor is affected too" {
-  found = town().diagnose([outage("ann", 8), outage("bo", 8)])
+  diagnosis = town().diagnose([outage("ann", 8), outage("bo", 8)])
   explains = [Citation { index: 0, node: "ann" }, Citation { index: 1, node: "bo" }]
   silent = [SilentCustomer { name: "cy", cost: 0 }]
-  expect found.faults == [Fault { node: "north", customers: ["ann", "bo", "cy"], explains, silent }]
-  expect found.cost == 10 and found.doubted == []
+  expect diagnosis.faults
+    == [Fault { node: "north", customers: ["ann", "bo", "cy"], explains, silent }]
+  expect diagnosis.cost == 10 and diagnosis.doubted == []
 }
 
 test "the customers of every fault are affected, fault by fault" {
-  found = town().diagnose([certain_outage("ann"), certain_outage("south")])
-  expect found.suspects() == ["south", "ann"] and found.affected() == ["dee", "eli", "ann"]
+  diagnosis = town().diagnose([certain_outage("ann"), certain_outage("south")])
+  expect diagnosis.suspects() == ["south", "ann"] and diagnosis.affected() == ["dee", "eli", "ann"]
 }
 
 test "a weak outage report is doubted" {
-  found = town().diagnose([outage("dee", 5)])
-  expect found.faults == [] and found.doubted == [Citation { index: 0, node: "dee" }]
+  diagnosis = town().diagnose([outage("dee", 5)])
+  expect diagnosis.faults == [] and diagnosis.doubted == [Citation { index: 0, node: "dee" }]
 }
 
 test "a weak working report is doubted, and a strong one splits the fault" {
@@ -40,8 +41,9 @@ test "a weak working report is doubted, and a strong one splits the fault" {
 }
 
 test "the cost is split between the faults and the doubted reports" {
-  found = town().diagnose([outage("ann", 8), outage("bo", 8), working("cy", 1), outage("dee", 5)])
-  expect found.cost == 16 and found.cost_of_faults == 10 and found.cost_of_doubts == 6
+  diagnosis =
+    town().diagnose([outage("ann", 8), outage("bo", 8), working("cy", 1), outage("dee", 5)])
+  expect diagnosis.cost == 16 and diagnosis.cost_of_faults == 10 and diagnosis.cost_of_doubts == 6
 }
 
 test "reports about one node add up" {
@@ -49,14 +51,14 @@ test "reports about one node add up" {
 }
 
 test "a fault beneath another isn't suspected" {
-  found = town().diagnose([certain_outage("ann"), certain_outage("north")])
-  expect found.suspects() == ["north"] and found.faults[0].explains.size == 2
+  diagnosis = town().diagnose([certain_outage("ann"), certain_outage("north")])
+  expect diagnosis.suspects() == ["north"] and diagnosis.faults[0].explains.size == 2
 }
 
 test "a certain report outweighs costs that add up past an Int" {
   most = Int.max_value()
-  found = town().diagnose([certain_outage("north"), working("ann", most), working("bo", most)])
-  expect found.suspects() == ["north"] and found.cost == i128(most) * 2 + 10
+  diagnosis = town().diagnose([certain_outage("north"), working("ann", most), working("bo", most)])
+  expect diagnosis.suspects() == ["north"] and diagnosis.cost == i128(most) * 2 + 10
 
   cleared =
     town().diagnose([certainly_working("ann"), outage("north", most), outage("plant", most)])

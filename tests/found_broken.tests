@@ -9,9 +9,9 @@ import ./helpers { explained_by_fault, feeder, is_clear, refusal, silent_by_faul
 test "a node that was found broken costs nothing, for one diagnosis only" {
   tree = feeder()
   calls: List<Report> = [outage("Ada", 50), outage("Cleo", 50)]
-  found = tree.diagnose(calls + [found_broken("east")])
-  expect explained_by_fault(found) == ["east [0, 2]", "west [1]"]
-  expect sum_of(found) == "20 = 20 + 0 + 0" and is_clear(found)
+  diagnosis = tree.diagnose(calls + [found_broken("east")])
+  expect explained_by_fault(diagnosis) == ["east [0, 2]", "west [1]"]
+  expect sum_of(diagnosis) == "20 = 20 + 0 + 0" and is_clear(diagnosis)
 
   later = tree.diagnose(calls + [certain_outage("east")])
   expect explained_by_fault(later) == ["feeder [0, 1, 2]"]
@@ -19,25 +19,26 @@ test "a node that was found broken costs nothing, for one diagnosis only" {
 }
 
 test "the silent customers beneath a found node are charged and listed" {
-  found = feeder().diagnose_with_silence([found_broken("north")], Silence { usual_cost: 4 })
-  expect explained_by_fault(found) == ["north [0]"]
-  expect found.faults[0].silent
+  diagnosis = feeder().diagnose_with_silence([found_broken("north")], Silence { usual_cost: 4 })
+  expect explained_by_fault(diagnosis) == ["north [0]"]
+  expect diagnosis.faults[0].silent
     == ["Eve", "Fay", "Gus"].map(name => SilentCustomer { name, cost: 4 })
-  expect sum_of(found) == "12 = 0 + 0 + 12" and is_clear(found)
+  expect sum_of(diagnosis) == "12 = 0 + 0 + 12" and is_clear(diagnosis)
 }
 
 test "a finding outweighs a working report, and lets no other node off" {
-  found = feeder().diagnose([found_broken("east"), working("Ben", 100), outage("Cleo", 10)])
-  expect explained_by_fault(found) == ["east [0]"] and found.affected() == ["Ada", "Ben"]
-  expect found.doubted == [Citation { index: 1, node: "Ben" }, Citation { index: 2, node: "Cleo" }]
-  expect sum_of(found) == "110 = 0 + 110 + 0" and found.ties == []
+  diagnosis = feeder().diagnose([found_broken("east"), working("Ben", 100), outage("Cleo", 10)])
+  expect explained_by_fault(diagnosis) == ["east [0]"] and diagnosis.affected() == ["Ada", "Ben"]
+  expect diagnosis.doubted
+    == [Citation { index: 1, node: "Ben" }, Citation { index: 2, node: "Cleo" }]
+  expect sum_of(diagnosis) == "110 = 0 + 110 + 0" and diagnosis.ties == []
 }
 
 test "two crews who find one customer broken are both cited, and end their silence" {
   reports = [found_broken("Gus"), found_broken("Gus")]
-  found = feeder().diagnose_with_silence(reports, Silence { usual_cost: 4 })
-  expect explained_by_fault(found) == ["Gus [0, 1]"] and found.faults[0].silent == []
-  expect sum_of(found) == "0 = 0 + 0 + 0" and is_clear(found)
+  diagnosis = feeder().diagnose_with_silence(reports, Silence { usual_cost: 4 })
+  expect explained_by_fault(diagnosis) == ["Gus [0, 1]"] and diagnosis.faults[0].silent == []
+  expect sum_of(diagnosis) == "0 = 0 + 0 + 0" and is_clear(diagnosis)
 }
 
 test "a customer who was found broken isn't silent, even beside a working report" {
@@ -49,17 +50,17 @@ test "a customer who was found broken isn't silent, even beside a working report
 }
 
 test "found nodes come in the order of the nodes" {
-  found = feeder().diagnose([found_broken("west"), found_broken("east")])
-  expect explained_by_fault(found) == ["east [1]", "west [0]"]
-  expect sum_of(found) == "0 = 0 + 0 + 0" and is_clear(found)
+  diagnosis = feeder().diagnose([found_broken("west"), found_broken("east")])
+  expect explained_by_fault(diagnosis) == ["east [1]", "west [0]"]
+  expect sum_of(diagnosis) == "0 = 0 + 0 + 0" and is_clear(diagnosis)
 }
 
 test "another branch can still have a tie" {
-  found = feeder().diagnose([found_broken("east"), outage("Cleo", 20)])
-  expect explained_by_fault(found) == ["east [0]"]
-  expect found.doubted == [Citation { index: 1, node: "Cleo" }]
-  expect sum_of(found) == "20 = 0 + 20 + 0"
-  expect found.ties == [Tie { alternatives: ["west"], maybe_affected: ["Cleo", "Dev"] }]
+  diagnosis = feeder().diagnose([found_broken("east"), outage("Cleo", 20)])
+  expect explained_by_fault(diagnosis) == ["east [0]"]
+  expect diagnosis.doubted == [Citation { index: 1, node: "Cleo" }]
+  expect sum_of(diagnosis) == "20 = 0 + 20 + 0"
+  expect diagnosis.ties == [Tie { alternatives: ["west"], maybe_affected: ["Cleo", "Dev"] }]
 }
 
 test "a finding contradicts a certain working report at it or beneath it, but not above" {
@@ -74,9 +75,9 @@ test "a finding contradicts a certain working report at it or beneath it, but no
       pair,
     ])
 
-  found = feeder().diagnose([found_broken("east"), certainly_working("feeder")])
-  expect explained_by_fault(found) == ["east [0]"]
-  expect sum_of(found) == "0 = 0 + 0 + 0" and is_clear(found)
+  diagnosis = feeder().diagnose([found_broken("east"), certainly_working("feeder")])
+  expect explained_by_fault(diagnosis) == ["east [0]"]
+  expect sum_of(diagnosis) == "0 = 0 + 0 + 0" and is_clear(diagnosis)
 }
 
 test "a contradiction with a node that was found broken is worded as for a certain outage" {
@@ -115,16 +116,17 @@ test "a found node gives way to a node above it that's found broken or certainly
 }
 
 test "a found node gives way to a cheaper fault above it" {
-  found = feeder().diagnose([found_broken("east"), outage("Cleo", 50), outage("Eve", 50)])
-  expect explained_by_fault(found) == ["feeder [0, 1, 2]"]
-  expect sum_of(found) == "30 = 30 + 0 + 0" and is_clear(found)
+  diagnosis = feeder().diagnose([found_broken("east"), outage("Cleo", 50), outage("Eve", 50)])
+  expect explained_by_fault(diagnosis) == ["feeder [0, 1, 2]"]
+  expect sum_of(diagnosis) == "30 = 30 + 0 + 0" and is_clear(diagnosis)
 }
 
 test "a break beneath a suspected fault is listed, and is among the repairs" {
-  found = feeder().diagnose([found_broken("Ada"), outage("Ben", 50)])
-  expect explained_by_fault(found) == ["east [0, 1]"] and found.faults[0].found_broken == ["Ada"]
-  expect found.repairs() == ["east", "Ada"]
-  expect sum_of(found) == "20 = 20 + 0 + 0" and is_clear(found)
+  diagnosis = feeder().diagnose([found_broken("Ada"), outage("Ben", 50)])
+  expect explained_by_fault(diagnosis) == ["east [0, 1]"]
+    and diagnosis.faults[0].found_broken == ["Ada"]
+  expect diagnosis.repairs() == ["east", "Ada"]
+  expect sum_of(diagnosis) == "20 = 20 + 0 + 0" and is_clear(diagnosis)
 }
 
 test "the repairs go fault by fault, each before the nodes that were found broken beneath it" {
@@ -139,30 +141,30 @@ test "the repairs go fault by fault, each before the nodes that were found broke
 }
 
 test "a fault lists each break once, in the order of the nodes, and is repaired just once itself" {
-  found = feeder().diagnose(["Gus", "feeder", "east", "Gus"].map(name => found_broken(name)))
-  expect explained_by_fault(found) == ["feeder [0, 1, 2, 3]"]
-  expect found.faults[0].found_broken == ["feeder", "east", "Gus"]
-  expect found.repairs() == ["feeder", "east", "Gus"]
-  expect sum_of(found) == "0 = 0 + 0 + 0" and is_clear(found)
+  diagnosis = feeder().diagnose(["Gus", "feeder", "east", "Gus"].map(name => found_broken(name)))
+  expect explained_by_fault(diagnosis) == ["feeder [0, 1, 2, 3]"]
+  expect diagnosis.faults[0].found_broken == ["feeder", "east", "Gus"]
+  expect diagnosis.repairs() == ["feeder", "east", "Gus"]
+  expect sum_of(diagnosis) == "0 = 0 + 0 + 0" and is_clear(diagnosis)
 }
 
 test "a fault above a found node that only ties doesn't replace it, or put it in question" {
-  found = feeder().diagnose([found_broken("east"), outage("Cleo", 50), outage("Eve", 10)])
-  expect explained_by_fault(found) == ["east [0]", "west [1]"]
-    and sum_of(found) == "30 = 20 + 10 + 0"
-  expect found.faults[0].found_broken == ["east"] and found.faults[1].found_broken == []
-  expect found.repairs() == ["east", "west"]
-  expect found.doubted == [Citation { index: 2, node: "Eve" }]
-  expect found.ties
+  diagnosis = feeder().diagnose([found_broken("east"), outage("Cleo", 50), outage("Eve", 10)])
+  expect explained_by_fault(diagnosis) == ["east [0]", "west [1]"]
+    and sum_of(diagnosis) == "30 = 20 + 10 + 0"
+  expect diagnosis.faults[0].found_broken == ["east"] and diagnosis.faults[1].found_broken == []
+  expect diagnosis.repairs() == ["east", "west"]
+  expect diagnosis.doubted == [Citation { index: 2, node: "Eve" }]
+  expect diagnosis.ties
     == [Tie { alternatives: ["feeder"], faults: ["west"], maybe_affected: ["Eve", "Fay", "Gus"] }]
 }
 
 test "a tie is still given if its only fault was found broken" {
-  found = feeder().diagnose([found_broken("Ada"), outage("Ben", 20)])
-  expect explained_by_fault(found) == ["Ada [0]"] and sum_of(found) == "20 = 0 + 20 + 0"
-  expect found.faults[0].found_broken == ["Ada"] and found.repairs() == ["Ada"]
-  expect found.doubted == [Citation { index: 1, node: "Ben" }]
-  expect found.ties == [Tie { alternatives: ["east"], maybe_affected: ["Ben"] }]
+  diagnosis = feeder().diagnose([found_broken("Ada"), outage("Ben", 20)])
+  expect explained_by_fault(diagnosis) == ["Ada [0]"] and sum_of(diagnosis) == "20 = 0 + 20 + 0"
+  expect diagnosis.faults[0].found_broken == ["Ada"] and diagnosis.repairs() == ["Ada"]
+  expect diagnosis.doubted == [Citation { index: 1, node: "Ben" }]
+  expect diagnosis.ties == [Tie { alternatives: ["east"], maybe_affected: ["Ben"] }]
 }
 
 test "a tie can put a fault in question, but not the node that was found broken beneath it" {

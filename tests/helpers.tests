@@ -35,24 +35,26 @@ pub fn town() -> SupplyTree {
 }
 
 // The cost, as "total = faults + doubted reports + silence".
-pub fn sum_of(found: Diagnosis) -> Text {
-  "{found.cost} = {found.cost_of_faults} + {found.cost_of_doubts} + {found.cost_of_silence}"
+pub fn sum_of(diagnosis: Diagnosis) -> Text {
+  "{diagnosis.cost} = {diagnosis.cost_of_faults} + {diagnosis.cost_of_doubts} + {diagnosis.cost_of_silence}"
 }
 
 // Each fault with the reports that it explains, as in "east [0, 2]".
-pub fn explained_by_fault(found: Diagnosis) -> List<Text> {
-  found.faults.map(fault => "{fault.node} {fault.explains.map(report => report.index)}")
+pub fn explained_by_fault(diagnosis: Diagnosis) -> List<Text> {
+  diagnosis.faults.map(fault => "{fault.node} {fault.explains.map(report => report.index)}")
 }
 
 // Each fault with its silent customers and their costs, as in "west (Cleo 4, Dev 4)".
-pub fn silent_by_fault(found: Diagnosis) -> List<Text> {
-  found.faults.map(fault => {
+pub fn silent_by_fault(diagnosis: Diagnosis) -> List<Text> {
+  diagnosis.faults.map(fault => {
     "{fault.node} ({fault.silent.map(each => "{each.name} {each.cost}").join(", ")})"
   })
 }
 
 // Whether nothing is doubted or tied.
-pub fn is_clear(found: Diagnosis) -> Bool { found.doubted.is_empty() and found.ties.is_empty() }
+pub fn is_clear(diagnosis: Diagnosis) -> Bool {
+  diagnosis.doubted.is_empty() and diagnosis.ties.is_empty()
+}
 
 // The words with which a call is refused, or else "accepted".
 pub fn refusal<T, E: Shown>(call: fn() -> T fails E) -> Text {

@@ -26,12 +26,12 @@ pub fn World.is_nested(self, faults: [Text]) -> Bool {
 }
 
 pub fn World.reports_where(self, matches: fn(Report) -> Bool) -> List<Citation> {
-  var found = List<Citation>()
+  var citations = List<Citation>()
   for index, report in @reports {
-    if matches(report) { found.push(Citation { index, node: report.node }) }
+    if matches(report) { citations.push(Citation { index, node: report.node }) }
   }
 
-  found
+  citations
 }
 
 pub fn World.doubted(self, faults: [Text]) -> List<Citation> {

@@ -10,81 +10,81 @@ pub fn diagnose(world: World) -> Diagnosis {
 
 pub fn check_against_model(world: World) {
   cheapest = world.cheapest()
-  found = diagnose(world) catch ReportError(e) {
+  diagnosis = diagnose(world) catch ReportError(e) {
     :contradictory(pairs) = e else panic("every report is about a known node")
     expect cheapest.is_empty()
     check_contradictions(world, pairs)
     return
   }
 
-  faults = found.suspects()
+  faults = diagnosis.suspects()
   expect cheapest.has(faults) and not world.is_nested(faults)
-  expect world.cost(faults) is some(cost) and found.cost == cost
-  expect found.cost_of_faults == world.cost_of_faults(faults)
-  expect world.cost_of_doubts(faults) == found.cost_of_doubts
-  expect found.cost_of_silence == world.cost_of_silence(faults)
-  expect found.faults == faults.map(fault => world.describe(fault))
-  expect found.doubted == world.doubted(faults)
-  expect found.affected() == faults.flat_map(fault => world.describe(fault).customers)
+  expect world.cost(faults) is some(cost) and diagnosis.cost == cost
+  expect diagnosis.cost_of_faults == world.cost_of_faults(faults)
+  expect world.cost_of_doubts(faults) == diagnosis.cost_of_doubts
+  expect diagnosis.cost_of_silence == world.cost_of_silence(faults)
+  expect diagnosis.faults == faults.map(fault => world.describe(fault))
+  expect diagnosis.doubted == world.doubted(faults)
+  expect diagnosis.affected() == faults.flat_map(fault => world.describe(fault).customers)
 
   // Whatever is blamed is out in every cheapest explanation.
   expect cheapest.all(other => faults.all(fault => world.is_out(other, fault)))
 
   // Each outage report is explained or doubted, and only once.
-  listed = found.doubted + found.faults.flat_map(fault => fault.explains)
+  listed = diagnosis.doubted + diagnosis.faults.flat_map(fault => fault.explains)
   for report in world.reports_where(report => not report.is_working) {
     expect listed.count(each => each == report) == 1
   }
 
   // Each silent customer who's cut off is listed once, and just those who are listed are charged.
-  silent = found.faults.flat_map(fault => fault.silent)
+  silent = diagnosis.faults.flat_map(fault => fault.silent)
   expect silent.map(each => each.name).sorted() == world.silent(faults).sorted()
-  expect silent.sum(each => i128(each.cost)) == found.cost_of_silence
+  expect silent.sum(each => i128(each.cost)) == diagnosis.cost_of_silence
 
   // A finding is never doubted, and its node is a fault unless it's always beneath another.
   for report in world.reports_where(report => report.is_found_broken) {
-    expect not found.doubted.has(report)
+    expect not diagnosis.doubted.has(report)
     expect faults.has(report.node) == cheapest.any(other => {
       not world.is_out(other.filter(fault => fault != report.node), report.node)
     })
   }
 
-  check_repairs(world, found)
-  check_ties(world, found, cheapest.filter(other => not world.is_nested(other)))
+  check_repairs(world, diagnosis)
+  check_ties(world, diagnosis, cheapest.filter(other => not world.is_nested(other)))
 }
 
-fn check_repairs(world: World, found: Diagnosis) {
+fn check_repairs(world: World, diagnosis: Diagnosis) {
   names = world.nodes.map(node => node.name)
-  faults = found.suspects()
+  faults = diagnosis.suspects()
 
   // No break is left unrepaired, and no crew is sent twice or for nothing.
   broken = names.filter(name => faults.has(name) or world.is_found_broken(name))
-  expect found.repairs().sorted() == broken.sorted()
+  expect diagnosis.repairs().sorted() == broken.sorted()
 
   // Each fault comes before the breaks beneath it.
-  expect found.repairs() == faults.flat_map(fault => {
+  expect diagnosis.repairs() == faults.flat_map(fault => {
     [fault] + broken.filter(name => name != fault and world.supplies(fault, name))
   })
 }
 
-fn check_ties(world: World, found: Diagnosis, cheapest: [List<Text>]) {
+fn check_ties(world: World, diagnosis: Diagnosis, cheapest: [List<Text>]) {
   names = world.nodes.map(node => node.name)
-  faults = found.suspects()
+  faults = diagnosis.suspects()
   alternatives =
     names.filter(name => not faults.has(name) and cheapest.any(other => other.has(name)))
-  expect found.alternatives().sorted() == alternatives.sorted()
+  expect diagnosis.alternatives().sorted() == alternatives.sorted()
 
   // What a crew has seen is never put in question.
-  named = found.ties.flat_map(tie => tie.faults + tie.alternatives)
+  named = diagnosis.ties.flat_map(tie => tie.faults + tie.alternatives)
   expect not named.any(name => world.is_found_broken(name))
 
   guessed = faults.filter(fault => not world.is_found_broken(fault))
   unsure = guessed.filter(fault => cheapest.any(other => not other.has(fault)))
-  expect found.ties.flat_map(tie => tie.faults).sorted() == unsure.sorted()
+  expect diagnosis.ties.flat_map(tie => tie.faults).sorted() == unsure.sorted()
 
   spared = names.filter(name => world.node(name).is_customer and not world.is_out(faults, name))
   at_risk = spared.filter(name => cheapest.any(other => world.is_out(other, name)))
-  expect found.ties.flat_map(tie => tie.maybe_affected).sorted() == at_risk.sorted()
+  expect diagnosis.ties.flat_map(tie => tie.maybe_affected).sorted() == at_risk.sorted()
 
   // Each tie holds just what's beneath one of the highest alternatives. They come in the order of
   // each branch's first node.
@@ -97,8 +97,8 @@ fn check_ties(world: World, found: Diagnosis, cheapest: [List<Text>]) {
     maybe_affected: at_risk.filter(name => world.supplies(head, name)),
   })
 
-  expect found.ties == ties
-  expect found.alternatives() == ties.flat_map(tie => tie.alternatives)
+  expect diagnosis.ties == ties
+  expect diagnosis.alternatives() == ties.flat_map(tie => tie.alternatives)
 
   for alternative in alternatives {
     kept = faults.filter(fault => not world.supplies(alternative, fault))

@@ -8,10 +8,10 @@ fn two_calls() -> List<Report> { [outage("Ada", 50), outage("Cleo", 50)] }
 
 test "silence moves the blame down the tree, for one diagnosis only" {
   tree = feeder()
-  found = tree.diagnose_with_silence(two_calls(), Silence { usual_cost: 4 })
-  expect silent_by_fault(found) == ["east (Ben 4)", "west (Dev 4)"]
-  expect found.affected() == ["Ada", "Ben", "Cleo", "Dev"]
-  expect sum_of(found) == "48 = 40 + 0 + 8" and is_clear(found)
+  diagnosis = tree.diagnose_with_silence(two_calls(), Silence { usual_cost: 4 })
+  expect silent_by_fault(diagnosis) == ["east (Ben 4)", "west (Dev 4)"]
+  expect diagnosis.affected() == ["Ada", "Ben", "Cleo", "Dev"]
+  expect sum_of(diagnosis) == "48 = 40 + 0 + 8" and is_clear(diagnosis)
 
   plain = tree.diagnose(two_calls())
   expect silent_by_fault(plain) == ["feeder (Ben 0, Dev 0, Eve 0, Fay 0, Gus 0)"]
@@ -20,9 +20,9 @@ test "silence moves the blame down the tree, for one diagnosis only" {
 
 test "an exception covers the customers beneath it" {
   silence = Silence { usual_cost: 4, exceptions: [exception("north", 0)] }
-  found = feeder().diagnose_with_silence(two_calls(), silence)
-  expect silent_by_fault(found) == ["feeder (Ben 4, Dev 4, Eve 0, Fay 0, Gus 0)"]
-  expect sum_of(found) == "38 = 30 + 0 + 8" and is_clear(found)
+  diagnosis = feeder().diagnose_with_silence(two_calls(), silence)
+  expect silent_by_fault(diagnosis) == ["feeder (Ben 4, Dev 4, Eve 0, Fay 0, Gus 0)"]
+  expect sum_of(diagnosis) == "38 = 30 + 0 + 8" and is_clear(diagnosis)
 }
 
 test "the nearest exception counts, in either order, and ties go by the total" {
@@ -32,10 +32,10 @@ test "the nearest exception counts, in either order, and ties go by the total" {
     exceptions: if each(true, false) { given } else { given.reversed() },
   }
 
-  found = feeder().diagnose_with_silence(two_calls(), silence)
-  expect silent_by_fault(found) == ["east (Ben 4)", "west (Dev 4)"]
-  expect sum_of(found) == "48 = 40 + 0 + 8" and found.doubted == []
-  expect found.ties == [
+  diagnosis = feeder().diagnose_with_silence(two_calls(), silence)
+  expect silent_by_fault(diagnosis) == ["east (Ben 4)", "west (Dev 4)"]
+  expect sum_of(diagnosis) == "48 = 40 + 0 + 8" and diagnosis.doubted == []
+  expect diagnosis.ties == [
     Tie {
       alternatives: ["feeder"],
       faults: ["east", "west"],
@@ -46,59 +46,63 @@ test "the nearest exception counts, in either order, and ties go by the total" {
 
 test "a report that a customer is working doesn't get them cut off" {
   reports: List<Report> = [outage("Ada", 50)] + each(List<Report>(), [working("Ben", 2)])
-  found = feeder().diagnose_with_silence(reports, Silence { usual_cost: 23 })
-  expect silent_by_fault(found) == ["Ada ()"] and found.affected() == ["Ada"]
-  expect sum_of(found) == "25 = 25 + 0 + 0" and is_clear(found)
+  diagnosis = feeder().diagnose_with_silence(reports, Silence { usual_cost: 23 })
+  expect silent_by_fault(diagnosis) == ["Ada ()"] and diagnosis.affected() == ["Ada"]
+  expect sum_of(diagnosis) == "25 = 25 + 0 + 0" and is_clear(diagnosis)
 }
 
 test "a working report counts on top of a customer's silence, and ties go by the total" {
   reports = two_calls() + [working("Ben", 1), working("north", 0)]
-  found = feeder().diagnose_with_silence(reports, Silence { usual_cost: 4 })
-  expect silent_by_fault(found) == ["west (Dev 4)", "Ada ()"] and found.repairs() == ["west", "Ada"]
-  expect sum_of(found) == "49 = 45 + 0 + 4" and found.doubted == []
-  expect found.ties == [Tie { alternatives: ["east"], faults: ["Ada"], maybe_affected: ["Ben"] }]
+  diagnosis = feeder().diagnose_with_silence(reports, Silence { usual_cost: 4 })
+  expect silent_by_fault(diagnosis) == ["west (Dev 4)", "Ada ()"]
+    and diagnosis.repairs() == ["west", "Ada"]
+  expect sum_of(diagnosis) == "49 = 45 + 0 + 4" and diagnosis.doubted == []
+  expect diagnosis.ties
+    == [Tie { alternatives: ["east"], faults: ["Ada"], maybe_affected: ["Ben"] }]
 }
 
 test "an outage report that costs nothing ends a customer's silence, but a working one doesn't" {
   reports = [certain_outage("east"), outage("Ada", 0), working("Ben", 2)]
-  found = feeder().diagnose_with_silence(reports, Silence { usual_cost: 4 })
-  expect silent_by_fault(found) == ["east (Ben 4)"] and sum_of(found) == "26 = 20 + 2 + 4"
-  expect found.doubted == [Citation { index: 2, node: "Ben" }] and found.ties == []
+  diagnosis = feeder().diagnose_with_silence(reports, Silence { usual_cost: 4 })
+  expect silent_by_fault(diagnosis) == ["east (Ben 4)"] and sum_of(diagnosis) == "26 = 20 + 2 + 4"
+  expect diagnosis.doubted == [Citation { index: 2, node: "Ben" }] and diagnosis.ties == []
 
   plain = feeder().diagnose(reports)
   expect silent_by_fault(plain) == ["east (Ben 0)"] and sum_of(plain) == "22 = 20 + 2 + 0"
-  expect plain.doubted == found.doubted and plain.ties == []
+  expect plain.doubted == diagnosis.doubted and plain.ties == []
 }
 
 test "an outage report ends a customer's silence even beside a working one" {
   reports = [certain_outage("east"), outage("Ada", 1), working("Ada", 2), certain_outage("Ben")]
-  found = feeder().diagnose_with_silence(reports, Silence { usual_cost: 4 })
-  expect silent_by_fault(found) == ["east ()"] and sum_of(found) == "22 = 20 + 2 + 0"
+  diagnosis = feeder().diagnose_with_silence(reports, Silence { usual_cost: 4 })
+  expect silent_by_fault(diagnosis) == ["east ()"] and sum_of(diagnosis) == "22 = 20 + 2 + 0"
 }
 
 test "an outage report that's doubted ends a customer's silence" {
-  found = feeder().diagnose_with_silence([outage("Ada", 24)], Silence { usual_cost: 4 })
-  expect found.faults == [] and found.doubted == [Citation { index: 0, node: "Ada" }]
+  diagnosis = feeder().diagnose_with_silence([outage("Ada", 24)], Silence { usual_cost: 4 })
+  expect diagnosis.faults == [] and diagnosis.doubted == [Citation { index: 0, node: "Ada" }]
 
   // East only ties because Ben's silence is the only one that it pays for.
-  expect found.ties == [Tie { alternatives: ["east"], maybe_affected: ["Ada", "Ben"] }]
+  expect diagnosis.ties == [Tie { alternatives: ["east"], maybe_affected: ["Ada", "Ben"] }]
 }
 
 test "silence never overrules a certain report, however much it costs" {
   most = 9223372036854775807
-  found = feeder().diagnose_with_silence([certain_outage("north")], Silence { usual_cost: most })
-  expect silent_by_fault(found) == ["north (Eve {most}, Fay {most}, Gus {most})"]
-  expect found.faults[0].explains == [Citation { index: 0, node: "north" }]
-  expect sum_of(found) == "27670116110564327441 = 20 + 0 + 27670116110564327421"
-  expect is_clear(found)
+  diagnosis =
+    feeder().diagnose_with_silence([certain_outage("north")], Silence { usual_cost: most })
+  expect silent_by_fault(diagnosis) == ["north (Eve {most}, Fay {most}, Gus {most})"]
+  expect diagnosis.faults[0].explains == [Citation { index: 0, node: "north" }]
+  expect sum_of(diagnosis) == "27670116110564327441 = 20 + 0 + 27670116110564327421"
+  expect is_clear(diagnosis)
 }
 
 test "a customer who is the fault pays for their own silence" {
   tree =
     SupplyTree([source("plant", 60), customer("shop", "plant", 10), customer("flat", "shop", 15)])
-  found = tree.diagnose_with_silence([outage("flat", 50)], Silence { usual_cost: 4 })
-  expect silent_by_fault(found) == ["shop (shop 4)"] and found.affected() == ["shop", "flat"]
-  expect sum_of(found) == "14 = 10 + 0 + 4" and is_clear(found)
+  diagnosis = tree.diagnose_with_silence([outage("flat", 50)], Silence { usual_cost: 4 })
+  expect silent_by_fault(diagnosis) == ["shop (shop 4)"]
+    and diagnosis.affected() == ["shop", "flat"]
+  expect sum_of(diagnosis) == "14 = 10 + 0 + 4" and is_clear(diagnosis)
 }
 
 test "silent customers come in the order of the nodes, and a report above them ends nothing" {
@@ -110,8 +114,9 @@ test "silent customers come in the order of the nodes, and a report above them e
     source("plant", 60),
   ])
 
-  found = tree.diagnose_with_silence([certain_outage("shop")], Silence { usual_cost: 2 })
-  expect silent_by_fault(found) == ["shop (attic 2, flat 2)"] and sum_of(found) == "13 = 9 + 0 + 4"
+  diagnosis = tree.diagnose_with_silence([certain_outage("shop")], Silence { usual_cost: 2 })
+  expect silent_by_fault(diagnosis) == ["shop (attic 2, flat 2)"]
+    and sum_of(diagnosis) == "13 = 9 + 0 + 4"
 }
 
 test "a report about a customer doesn't stop their exception from reaching those beneath" {

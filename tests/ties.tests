@@ -16,9 +16,9 @@ fn lane() -> SupplyTree {
 }
 
 test "of equal nodes in a row, the lowest is blamed and the rest are alternatives" {
-  found = lane().diagnose([outage("cy", 20)])
-  expect found.suspects() == ["third"] and found.affected() == ["cy"]
-  expect found.ties
+  diagnosis = lane().diagnose([outage("cy", 20)])
+  expect diagnosis.suspects() == ["third"] and diagnosis.affected() == ["cy"]
+  expect diagnosis.ties
     == [Tie { alternatives: ["first", "second"], faults: ["third"], maybe_affected: ["ann", "bo"] }]
 }
 
@@ -28,15 +28,15 @@ test "another report tells them apart" {
 }
 
 test "one fault can tie with several" {
-  found = town().diagnose([outage("ann", 8), outage("bo", 8), working("cy", 2)])
-  expect found.ties
+  diagnosis = town().diagnose([outage("ann", 8), outage("bo", 8), working("cy", 2)])
+  expect diagnosis.ties
     == [Tie { alternatives: ["north"], faults: ["ann", "bo"], maybe_affected: ["cy"] }]
 }
 
 test "a fault can tie with doubting a report, and separate branches have separate ties" {
-  found = town().diagnose([outage("dee", 6), outage("ann", 6)])
-  expect found.faults == [] and found.doubted.size == 2
-  expect found.ties == [
+  diagnosis = town().diagnose([outage("dee", 6), outage("ann", 6)])
+  expect diagnosis.faults == [] and diagnosis.doubted.size == 2
+  expect diagnosis.ties == [
     Tie { alternatives: ["ann"], maybe_affected: ["ann"] },
     Tie { alternatives: ["dee"], maybe_affected: ["dee"] },
   ]
@@ -50,13 +50,13 @@ test "ties come in the order of each branch's first node, even one that the tie 
     source("center", 5),
   ])
 
-  found = tree.diagnose([outage("center", 5), outage("east", 5), outage("west", 5)])
-  expect found.ties.map(tie => tie.alternatives.join(" ")) == ["west", "east", "center"]
+  diagnosis = tree.diagnose([outage("center", 5), outage("east", 5), outage("west", 5)])
+  expect diagnosis.ties.map(tie => tie.alternatives.join(" ")) == ["west", "east", "center"]
 }
 
 test "a node that costs nothing is an alternative, unless it's already cut off" {
   tree = SupplyTree([source("well", 3), equipment("tap", "well", 0)])
   expect tree.diagnose([]).suspects() == [] and tree.diagnose([]).alternatives() == ["tap"]
-  found = tree.diagnose([outage("well", 4)])
-  expect found.suspects() == ["well"] and found.alternatives() == []
+  diagnosis = tree.diagnose([outage("well", 4)])
+  expect diagnosis.suspects() == ["well"] and diagnosis.alternatives() == []
 }

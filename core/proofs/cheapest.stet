@@ -271,15 +271,15 @@ proof fn following_is_cheapest(problem: Problem, failed: [Bool]) {
 
 // What the pass down works out.
 
-spec fn is_highest(problem: Problem, is_marked: [Bool], node: Int, found: Size?) -> Bool {
-  top = found else return not problem.is_out(is_marked, node)
+spec fn is_highest(problem: Problem, is_marked: [Bool], node: Int, highest: Size?) -> Bool {
+  top = highest else return not problem.is_out(is_marked, node)
   problem.is_out(is_marked, node)
     and problem.is_top_mark(is_marked, top)
     and problem.supplies(top, node)
     and (top == node) == problem.is_top_mark(is_marked, node)
 }
 
-// What a report and a node cost, once the pass down has found which nodes are out.
+// What a report and a node cost, once the pass down has worked out which nodes are out.
 
 spec fn doubt_given(report: Evidence, causes: [Size?]) -> Int {
   is_out = causes.get(report.node) is some(some(_))
