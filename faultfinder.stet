@@ -378,7 +378,7 @@ pub fn SupplyTree.diagnose_with_silence(self, reports: [Report], silence: Silenc
     }
   }
 
-  // What a crew found is never doubted, and a fault at the node or above it cites the report.
+  // A report that a node was found broken is never doubted, and a fault at or above it cites it.
   claim if succeeds {
     every index, report in reports {
       if report.is_found_broken {
@@ -392,11 +392,11 @@ pub fn SupplyTree.diagnose_with_silence(self, reports: [Report], silence: Silenc
   // Each fault lists just the nodes at it or beneath it that were found broken.
   claim if succeeds {
     every fault in result.faults {
-      fault.found_broken == @breaks_under(reports, fault.node, @nodes)
+      fault.found_broken == @found_broken_under(reports, fault.node, @nodes)
     }
   }
 
-  // No break is left unrepaired, and no crew is sent twice or for nothing.
+  // No broken node is left unrepaired, and no crew is sent twice or for nothing.
   claim if succeeds {
     names_once(@nodes, result.repairs()) and every node in @nodes {
       result.repairs().has(node.name)
@@ -409,7 +409,7 @@ pub fn SupplyTree.diagnose_with_silence(self, reports: [Report], silence: Silenc
   claim if succeeds {
     every other: List<Text> {
       if @is_cheapest(reports, silence, other) {
-        @keeps_findings(reports, result.suspects(), other)
+        @blames_found_broken(reports, result.suspects(), other)
       }
     }
   }
@@ -417,14 +417,14 @@ pub fn SupplyTree.diagnose_with_silence(self, reports: [Report], silence: Silenc
   // The ties hold just the nodes that it would be as cheap to blame, branch by branch.
   claim if succeeds {
     @lists_ties(
+      reports,
       result.suspects(),
-      @breaks(reports),
       @alternatives_to(reports, silence, result.suspects()),
       result.ties,
     ) and @are_in_order(result.ties)
   }
 
-  // What a crew has seen is never put in question.
+  // No tie puts in question a node that was found broken.
   claim if succeeds {
     every tie in result.ties {
       every name in tie.faults + tie.alternatives { not was_found_broken(reports, name) }
@@ -493,7 +493,6 @@ pub fn SupplyTree.diagnose_with_silence(self, reports: [Report], silence: Silenc
   proof groups_agree(self, problem, solution.is_alternative, solution.tie_heads)
   proof alternatives_agree(self, reports, silence, problem, solution)
   proof others_agree(self, reports, silence, problem, solution)
-  proof breaks_agree(self, reports, is_found_broken)
   diagnosis = Diagnosis {
     cost: solution.cost,
     cost_of_faults: solution.cost_of_faults,
@@ -501,17 +500,17 @@ pub fn SupplyTree.diagnose_with_silence(self, reports: [Report], silence: Silenc
     cost_of_silence: solution.cost_of_silence,
     faults: @faults_in(solution, reports, problem),
     doubted: solution.doubted.map(index => cite(reports, index)),
-    ties: @ties_in(solution, is_found_broken),
+    ties: @ties_in(solution, reports, problem),
   }
 
   proof silent_lists_agree(self, reports, silence, problem, diagnosis.faults)
   proof silent_are_listed_once(self, reports, silence, diagnosis.faults)
   proof lists_add_up(self, reports, silence, diagnosis.faults)
   proof no_outage_is_lost(self, reports, diagnosis)
-  proof findings_are_cited(self, reports, diagnosis)
-  proof findings_are_kept(self, reports, silence, diagnosis.suspects())
+  proof found_broken_are_cited(self, reports, diagnosis)
+  proof found_broken_are_blamed(self, reports, silence, diagnosis.suspects())
   proof repairs_agree(self, reports, diagnosis)
-  proof ties_name_no_breaks(self, reports, silence, diagnosis)
+  proof ties_leave_out_found_broken(self, reports, silence, diagnosis)
   proof flat_lists_agree(self, reports, silence, diagnosis)
   proof flat_lists_have_no_repeats(self, reports, silence, diagnosis)
   diagnosis
@@ -565,11 +564,11 @@ fn SupplyTree.locate(self, reports: [Report]) -> List<Evidence> fails ReportErro
 fn SupplyTree.mark_found_broken(self, reports: [Report], evidence: [Evidence]) -> List<Bool> {
   proved require @locates(reports, evidence)
   claim never panics
-  claim @marks_found(reports, result)
+  claim @marks_found_broken(reports, result)
 
   var is_marked = List.filled(@nodes.size, false)
   for index, report in reports {
-    invariant @marks_found(reports[..index], is_marked)
+    invariant @marks_found_broken(reports[..index], is_marked)
 
     if report.is_found_broken { is_marked[evidence[index].node] = true }
   }
@@ -661,7 +660,7 @@ fn SupplyTree.faults_in(
   problem: Problem,
 ) -> List<Fault> {
   proved require @is_grouped(solution), problem.links == @links, @locates(reports, problem.reports)
-  proved require @marks_found(reports, problem.is_found_broken)
+  proved require @marks_found_broken(reports, problem.is_found_broken)
   claim never panics
   claim result.map(fault => fault.node) == @marked(solution.is_fault)
   claim every fault in result {
@@ -670,7 +669,7 @@ fn SupplyTree.faults_in(
 
   claim every fault in result { @lists_charged(problem, @nodes, fault) }
   claim every fault in result {
-    fault.found_broken == @breaks_under(reports, fault.node, @nodes)
+    fault.found_broken == @found_broken_under(reports, fault.node, @nodes)
   }
 
   proof marked_names_agree(self, solution.is_fault)
@@ -702,7 +701,7 @@ fn SupplyTree.faults_in(
 
     invariant every _, fault in fault_at { @lists_charged(problem, @nodes[..row], fault) }
     invariant every _, fault in fault_at {
-      fault.found_broken == @breaks_under(reports, fault.node, @nodes[..row])
+      fault.found_broken == @found_broken_under(reports, fault.node, @nodes[..row])
     }
 
     cause = solution.causes[position] else continue
@@ -723,7 +722,7 @@ fn SupplyTree.faults_in(
     invariant every _, fault in fault_at { @lists_charged(problem, @nodes, fault) }
     invariant every _, fault in fault_at { @lists_outages(reports[..index], fault) }
     invariant every _, fault in fault_at {
-      fault.found_broken == @breaks_under(reports, fault.node, @nodes)
+      fault.found_broken == @found_broken_under(reports, fault.node, @nodes)
     }
 
     if not report.is_working and solution.causes[report.node] is some(cause) {
@@ -734,36 +733,36 @@ fn SupplyTree.faults_in(
   fault_at.values()
 }
 
-fn SupplyTree.ties_in(self, solution: Solution, is_found_broken: [Bool]) -> List<Tie> {
-  spec breaks = @marked(is_found_broken)
-
-  proved require @is_grouped(solution), is_found_broken.size == @nodes.size
+fn SupplyTree.ties_in(self, solution: Solution, reports: [Report], problem: Problem) -> List<Tie> {
+  proved require @is_grouped(solution), @marks_found_broken(reports, problem.is_found_broken)
   claim never panics
-  claim @lists_ties(@marked(solution.is_fault), breaks, @marked(solution.is_alternative), result)
+  claim @lists_ties(reports, @marked(solution.is_fault), @marked(solution.is_alternative), result)
   claim @are_in_order(result)
 
   var tie_at = Map<Size, Tie>()
   for row, node in @nodes {
-    invariant @holds_ties(solution, breaks, @nodes[..row], tie_at)
+    invariant @holds_ties(solution, problem, @nodes[..row], tie_at)
     invariant @begin_in_order(solution, tie_at.keys(), row)
 
     position = @position_of_row[row]
     head = solution.tie_heads[position] else continue
-    prove breaks.has(node.name) == is_found_broken[position]
-    prove tie_at.has(head) or @is_tie_at(solution, breaks, @nodes[..row], head, Tie {})
+    prove tie_at.has(head) or @is_tie_at(solution, problem, @nodes[..row], head, Tie {})
     prove tie_at.has(head) or @first_row_under(solution, head) == row
     spec tops = tie_at.keys()
     spec is_new = not tie_at.has(head)
     proof order_is_kept(self, solution, tops, head, row)
     edit tie = tie_at.get_or_insert(head, Tie {})
     if solution.is_alternative[position] { tie.alternatives.push(node.name) }
-    if solution.is_fault[position] and not is_found_broken[position] { tie.faults.push(node.name) }
+    if solution.is_fault[position] and not problem.is_found_broken[position] {
+      tie.faults.push(node.name)
+    }
+
     if node.is_customer and solution.causes[position] is none { tie.maybe_affected.push(node.name) }
     prove tie_at.keys() == if is_new { tops + [head] } else { tops }
   }
 
-  proof ties_agree(self, solution, breaks, tie_at)
-  proof order_agrees(self, solution, breaks, tie_at)
+  proof ties_agree(self, solution, reports, problem, tie_at)
+  proof order_agrees(self, solution, reports, problem, tie_at)
   tie_at.values()
 }
 

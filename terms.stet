@@ -132,11 +132,6 @@ spec fn was_found_broken(reports: [Report], name: Str) -> Bool {
   any report in reports { report.is_found_broken and report.node == name }
 }
 
-// The names of the nodes that were found broken.
-spec fn SupplyTree.breaks(self, reports: [Report]) -> [Text] {
-  names_where(@nodes, node => was_found_broken(reports, node.name))
-}
-
 spec fn SupplyTree.cost_of_faults(self, reports: [Report], faults: [Text]) -> Int {
   @nodes.sum(node => {
     if faults.has(node.name) and not was_found_broken(reports, node.name) {
@@ -216,7 +211,12 @@ spec fn SupplyTree.lists_silent(self, reports: [Report], silence: Silence, fault
 }
 
 // The nodes among `nodes` that were found broken, and are at a fault or beneath it.
-spec fn SupplyTree.breaks_under(self, reports: [Report], fault: Str, nodes: [Node]) -> [Text] {
+spec fn SupplyTree.found_broken_under(
+  self,
+  reports: [Report],
+  fault: Str,
+  nodes: [Node],
+) -> [Text] {
   names_where(nodes, node => was_found_broken(reports, node.name) and @supplies(fault, node.name))
 }
 
@@ -235,7 +235,12 @@ spec fn SupplyTree.is_highest(self, names: [Text], name: Text) -> Bool {
 }
 
 // Whether `faults` have each node that was found broken, unless `other` has a fault above it.
-spec fn SupplyTree.keeps_findings(self, reports: [Report], faults: [Text], other: [Text]) -> Bool {
+spec fn SupplyTree.blames_found_broken(
+  self,
+  reports: [Report],
+  faults: [Text],
+  other: [Text],
+) -> Bool {
   every report in reports {
     if report.is_found_broken and not faults.has(report.node) {
       any upper in other { upper != report.node and @supplies(upper, report.node) }
@@ -268,11 +273,11 @@ spec fn SupplyTree.alternatives_to(
   names_where(@nodes, node => @is_alternative(reports, silence, faults, node.name))
 }
 
-// Whether a tie lists just what's at or beneath `head`, apart from the faults that are in `breaks`.
+// Whether a tie lists just what's at or beneath `head`, apart from faults that were found broken.
 spec fn SupplyTree.is_tie_under(
   self,
+  reports: [Report],
   faults: [Text],
-  breaks: [Text],
   alternatives: [Text],
   head: Str,
   tie: Tie,
@@ -281,7 +286,9 @@ spec fn SupplyTree.is_tie_under(
       == names_where(@nodes, node => @supplies(head, node.name) and alternatives.has(node.name))
     and tie.faults == names_where(
       @nodes,
-      node => @supplies(head, node.name) and faults.has(node.name) and not breaks.has(node.name),
+      node => @supplies(head, node.name)
+        and faults.has(node.name)
+        and not was_found_broken(reports, node.name),
     )
     and tie.maybe_affected == names_where(
       @nodes,
@@ -292,14 +299,14 @@ spec fn SupplyTree.is_tie_under(
 // Whether each tie is the branch of a highest alternative, and each alternative is in a tie.
 spec fn SupplyTree.lists_ties(
   self,
+  reports: [Report],
   faults: [Text],
-  breaks: [Text],
   alternatives: [Text],
   ties: [Tie],
 ) -> Bool {
   (every tie in ties {
     any head in alternatives {
-      @is_highest(alternatives, head) and @is_tie_under(faults, breaks, alternatives, head, tie)
+      @is_highest(alternatives, head) and @is_tie_under(reports, faults, alternatives, head, tie)
     }
   })
     and every name in alternatives {

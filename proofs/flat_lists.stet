@@ -17,13 +17,13 @@ proof fn affected_are_cut_off(tree: SupplyTree, faults: [Fault], row: Size) {
 
 proof fn ties_have_the_alternatives(
   tree: SupplyTree,
+  reports: [Report],
   faults: [Text],
-  breaks: [Text],
   alternatives: [Text],
   ties: [Tie],
   name: Text,
 ) {
-  require tree.lists_ties(faults, breaks, alternatives, ties)
+  require tree.lists_ties(reports, faults, alternatives, ties)
   claim ties.flat_map(tie => tie.alternatives).has(name) == alternatives.has(name)
 
   prove every tie in ties { not tie.alternatives.has(name) or alternatives.has(name) }
@@ -36,14 +36,13 @@ proof fn flat_lists_agree(
   diagnosis: Diagnosis,
 ) {
   spec faults = diagnosis.faults.map(fault => fault.node)
-  spec breaks = tree.breaks(reports)
   spec alternatives = tree.alternatives_to(reports, silence, faults)
 
   require every fault in diagnosis.faults {
     fault.customers == tree.customers_of(fault.node, tree.nodes)
   }
 
-  require tree.lists_ties(faults, breaks, alternatives, diagnosis.ties)
+  require tree.lists_ties(reports, faults, alternatives, diagnosis.ties)
 
   claim every row, node in tree.nodes {
     diagnosis.faults.flat_map(fault => fault.customers).has(node.name)
@@ -56,7 +55,7 @@ proof fn flat_lists_agree(
     diagnosis.ties.flat_map(tie => tie.alternatives).has(node.name)
       == tree.is_alternative(reports, silence, faults, node.name)
   } by {
-    ties_have_the_alternatives(tree, faults, breaks, alternatives, diagnosis.ties, node.name)
+    ties_have_the_alternatives(tree, reports, faults, alternatives, diagnosis.ties, node.name)
   }
 }
 
@@ -120,17 +119,17 @@ proof fn affected_once(tree: SupplyTree, faults: [Fault]) {
 // Ties that shared an alternative would have the same head, and so the same place in the order.
 proof fn alternatives_once(
   tree: SupplyTree,
+  reports: [Report],
   faults: [Text],
-  breaks: [Text],
   alternatives: [Text],
   ties: [Tie],
 ) {
-  require tree.lists_ties(faults, breaks, alternatives, ties), tree.are_in_order(ties)
+  require tree.lists_ties(reports, faults, alternatives, ties), tree.are_in_order(ties)
   claim names_once(tree.nodes, ties.flat_map(tie => tie.alternatives))
 
   prove every tie in ties {
     every head in alternatives {
-      if tree.is_tie_under(faults, breaks, alternatives, head, tie) {
+      if tree.is_tie_under(reports, faults, alternatives, head, tie) {
         names_once(tree.nodes, tie.alternatives)
       }
     }
@@ -143,7 +142,7 @@ proof fn alternatives_once(
       every name in ties[earlier].alternatives { not ties[later].alternatives.has(name) }
     }
   } by {
-    sharing_ties_are_one(tree, faults, breaks, alternatives, ties[earlier], ties[later], name)
+    sharing_ties_are_one(tree, reports, faults, alternatives, ties[earlier], ties[later], name)
   }
 
   joined_names_once(tree.nodes, ties, tie => tie.alternatives)
@@ -151,8 +150,8 @@ proof fn alternatives_once(
 
 proof fn sharing_ties_are_one(
   tree: SupplyTree,
+  reports: [Report],
   faults: [Text],
-  breaks: [Text],
   alternatives: [Text],
   one: Tie,
   other: Tie,
@@ -162,8 +161,8 @@ proof fn sharing_ties_are_one(
     every other_head in alternatives {
       if tree.is_highest(alternatives, head)
           and tree.is_highest(alternatives, other_head)
-          and tree.is_tie_under(faults, breaks, alternatives, head, one)
-          and tree.is_tie_under(faults, breaks, alternatives, other_head, other)
+          and tree.is_tie_under(reports, faults, alternatives, head, one)
+          and tree.is_tie_under(reports, faults, alternatives, other_head, other)
           and one.alternatives.has(name)
           and other.alternatives.has(name) {
         one == other
@@ -181,7 +180,6 @@ proof fn flat_lists_have_no_repeats(
   diagnosis: Diagnosis,
 ) {
   spec faults = diagnosis.faults.map(fault => fault.node)
-  spec breaks = tree.breaks(reports)
   spec alternatives = tree.alternatives_to(reports, silence, faults)
 
   require faults == names_where(tree.nodes, node => faults.has(node.name))
@@ -190,7 +188,7 @@ proof fn flat_lists_have_no_repeats(
     fault.customers == tree.customers_of(fault.node, tree.nodes)
   }
 
-  require tree.lists_ties(faults, breaks, alternatives, diagnosis.ties),
+  require tree.lists_ties(reports, faults, alternatives, diagnosis.ties),
     tree.are_in_order(diagnosis.ties)
 
   claim names_once(tree.nodes, diagnosis.faults.flat_map(fault => fault.customers))
@@ -198,5 +196,5 @@ proof fn flat_lists_have_no_repeats(
 
   some_names_once(tree, node => faults.has(node.name))
   affected_once(tree, diagnosis.faults)
-  alternatives_once(tree, faults, breaks, alternatives, diagnosis.ties)
+  alternatives_once(tree, reports, faults, alternatives, diagnosis.ties)
 }

@@ -3,14 +3,14 @@
 part of faultfinder
 
 // Whether just the positions of the nodes that were found broken are marked.
-spec fn SupplyTree.marks_found(self, reports: [Report], is_marked: [Bool]) -> Bool {
+spec fn SupplyTree.marks_found_broken(self, reports: [Report], is_marked: [Bool]) -> Bool {
   is_marked.size == @nodes.size and every row, node in @nodes {
     is_marked[@position_of_row[row]] == was_found_broken(reports, node.name)
   }
 }
 
-// A finding is a certain outage, so there's a fault at it or above it.
-proof fn findings_are_cited(tree: SupplyTree, reports: [Report], diagnosis: Diagnosis) {
+// The report is a certain outage, so there's a fault at its node or above it.
+proof fn found_broken_are_cited(tree: SupplyTree, reports: [Report], diagnosis: Diagnosis) {
   spec faults = diagnosis.faults.map(fault => fault.node)
 
   require tree.allows(reports, faults)
@@ -26,8 +26,8 @@ proof fn findings_are_cited(tree: SupplyTree, reports: [Report], diagnosis: Diag
   }
 }
 
-// A found node that isn't a fault is beneath one, which every cheapest explanation cuts off too.
-proof fn finding_is_kept(tree: SupplyTree, faults: [Text], other: [Text], name: Text) {
+// A node that's out but isn't a fault is beneath one, which `other` cuts off too.
+proof fn is_beneath_other_fault(tree: SupplyTree, faults: [Text], other: [Text], name: Text) {
   require every fault in faults { tree.is_out(other, fault) }
   require tree.is_out(faults, name), not faults.has(name)
   claim any upper in other { upper != name and tree.supplies(upper, name) }
@@ -49,7 +49,12 @@ proof fn supplier_comes_first(tree: SupplyTree, upper: Str, lower: Str) {
   if parent_of(tree.nodes, lower) is some(parent) { supplier_comes_first(tree, upper, parent) }
 }
 
-proof fn findings_are_kept(tree: SupplyTree, reports: [Report], silence: Silence, faults: [Text]) {
+proof fn found_broken_are_blamed(
+  tree: SupplyTree,
+  reports: [Report],
+  silence: Silence,
+  faults: [Text],
+) {
   spec alternatives = tree.alternatives_to(reports, silence, faults)
 
   require tree.allows(reports, faults), every fault in faults { has_node(tree.nodes, fault) }
@@ -60,7 +65,9 @@ proof fn findings_are_kept(tree: SupplyTree, reports: [Report], silence: Silence
   }
 
   claim every other: List<Text> {
-    if tree.is_cheapest(reports, silence, other) { tree.keeps_findings(reports, faults, other) }
+    if tree.is_cheapest(reports, silence, other) {
+      tree.blames_found_broken(reports, faults, other)
+    }
   } by {
     prove every fault in faults { tree.is_out(other, fault) }
     prove every report in reports {
@@ -68,7 +75,7 @@ proof fn findings_are_kept(tree: SupplyTree, reports: [Report], silence: Silence
         any upper in other { upper != report.node and tree.supplies(upper, report.node) }
       }
     } by {
-      finding_is_kept(tree, faults, other, report.node)
+      is_beneath_other_fault(tree, faults, other, report.node)
     }
   }
 }

@@ -23,7 +23,7 @@ spec fn SupplyTree.poses(self, reports: [Report], silence: Silence, problem: Pro
   problem.links == @links
     and @locates(reports, problem.reports)
     and @charges(reports, silence, problem.silence_costs)
-    and @marks_found(reports, problem.is_found_broken)
+    and @marks_found_broken(reports, problem.is_found_broken)
 }
 
 proof fn supplies_agrees(tree: SupplyTree, problem: Problem, upper: Str, lower: Str) {
@@ -144,7 +144,7 @@ proof fn failure_costs_agree(
   failed: [Bool],
 ) {
   require problem.links == tree.links, tree.marks(faults, failed)
-  require tree.marks_found(reports, problem.is_found_broken)
+  require tree.marks_found_broken(reports, problem.is_found_broken)
   claim tree.cost_of_faults(reports, faults) == problem.cost_of_faults(failed)
 
   sums_agree(

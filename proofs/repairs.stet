@@ -2,16 +2,11 @@
 
 part of faultfinder
 
-proof fn breaks_agree(tree: SupplyTree, reports: [Report], is_found_broken: [Bool]) {
-  require tree.marks_found(reports, is_found_broken)
-  claim tree.marked(is_found_broken) == tree.breaks(reports)
-}
-
 spec fn Fault.repairs(self) -> [Text] { [@node] + @found_broken.filter(name => name != @node) }
 
 proof fn repairs_of_one_fault(tree: SupplyTree, reports: [Report], fault: Fault) {
   require has_node(tree.nodes, fault.node)
-  require fault.found_broken == tree.breaks_under(reports, fault.node, tree.nodes)
+  require fault.found_broken == tree.found_broken_under(reports, fault.node, tree.nodes)
 
   claim names_once(tree.nodes, fault.repairs())
   claim every name in fault.repairs() { tree.supplies(fault.node, name) }
@@ -27,13 +22,13 @@ proof fn repairs_of_one_fault(tree: SupplyTree, reports: [Report], fault: Fault)
   )
 }
 
-// A finding is a certain outage, so some fault is at it or above it, and lists it.
+// A node that was found broken is certainly out, so some fault is at it or above it, and lists it.
 proof fn repairs_have_node(tree: SupplyTree, reports: [Report], faults: [Fault], row: Size) {
   spec names = faults.map(fault => fault.node)
 
   require tree.allows(reports, names), names_once(tree.nodes, names), row < tree.nodes.size
   require every fault in faults {
-    fault.found_broken == tree.breaks_under(reports, fault.node, tree.nodes)
+    fault.found_broken == tree.found_broken_under(reports, fault.node, tree.nodes)
   }
 
   spec name = tree.nodes[row].name
@@ -55,7 +50,7 @@ proof fn repairs_once(tree: SupplyTree, reports: [Report], faults: [Fault]) {
 
   require names_once(tree.nodes, names), every name in names { tree.is_highest(names, name) }
   require every fault in faults {
-    fault.found_broken == tree.breaks_under(reports, fault.node, tree.nodes)
+    fault.found_broken == tree.found_broken_under(reports, fault.node, tree.nodes)
   }
 
   claim names_once(tree.nodes, faults.flat_map(fault => fault.repairs()))
@@ -85,7 +80,7 @@ proof fn repairs_agree(tree: SupplyTree, reports: [Report], diagnosis: Diagnosis
   require names == names_where(tree.nodes, node => names.has(node.name))
   require tree.allows(reports, names), every name in names { tree.is_highest(names, name) }
   require every fault in diagnosis.faults {
-    fault.found_broken == tree.breaks_under(reports, fault.node, tree.nodes)
+    fault.found_broken == tree.found_broken_under(reports, fault.node, tree.nodes)
   }
 
   claim names_once(tree.nodes, repairs)
@@ -98,8 +93,9 @@ proof fn repairs_agree(tree: SupplyTree, reports: [Report], diagnosis: Diagnosis
   repairs_once(tree, reports, diagnosis.faults)
 }
 
-// A tie's faults leave the breaks out. A break is already cut off, so it's no alternative either.
-proof fn ties_name_no_breaks(
+// A tie's faults leave these nodes out. They're already cut off, so they aren't alternatives
+// either.
+proof fn ties_leave_out_found_broken(
   tree: SupplyTree,
   reports: [Report],
   silence: Silence,
@@ -109,14 +105,10 @@ proof fn ties_name_no_breaks(
   spec alternatives = tree.alternatives_to(reports, silence, faults)
 
   require tree.allows(reports, faults)
-  require tree.lists_ties(faults, tree.breaks(reports), alternatives, diagnosis.ties)
+  require tree.lists_ties(reports, faults, alternatives, diagnosis.ties)
 
   claim every tie in diagnosis.ties {
     every name in tie.faults + tie.alternatives { not was_found_broken(reports, name) }
-  }
-
-  prove every node in tree.nodes {
-    tree.breaks(reports).has(node.name) == was_found_broken(reports, node.name)
   }
 
   prove every name in alternatives { not was_found_broken(reports, name) }

@@ -10,7 +10,7 @@ spec fn SupplyTree.is_in_tie(self, solution: Solution, top: Size, node: Node) ->
 spec fn SupplyTree.is_tie_at(
   self,
   solution: Solution,
-  breaks: [Text],
+  problem: Problem,
   nodes: [Node],
   top: Size,
   tie: Tie,
@@ -24,7 +24,7 @@ spec fn SupplyTree.is_tie_at(
       nodes,
       node => @is_in_tie(solution, top, node)
         and solution.is_fault.get(@position(node.name)) == true
-        and not breaks.has(node.name),
+        and problem.is_found_broken.get(@position(node.name)) == false,
     )
     and tie.maybe_affected == names_where(
       nodes,
@@ -38,14 +38,14 @@ spec fn SupplyTree.is_tie_at(
 spec fn SupplyTree.holds_ties(
   self,
   solution: Solution,
-  breaks: [Text],
+  problem: Problem,
   nodes: [Node],
   tie_at: Map<Size, Tie>,
 ) -> Bool {
   (every top, tie in tie_at {
     @has_position(@marked(solution.is_alternative), top)
       and (any node in nodes { @is_in_tie(solution, top, node) })
-      and @is_tie_at(solution, breaks, nodes, top, tie)
+      and @is_tie_at(solution, problem, nodes, top, tie)
   })
     and every node in nodes {
       solution.tie_heads.get(@position(node.name)) is not some(some(top)) or tie_at.has(top)
@@ -55,7 +55,8 @@ spec fn SupplyTree.holds_ties(
 proof fn tie_agrees(
   tree: SupplyTree,
   solution: Solution,
-  breaks: [Text],
+  reports: [Report],
+  problem: Problem,
   head: Text,
   top: Size,
   tie: Tie,
@@ -63,12 +64,13 @@ proof fn tie_agrees(
   spec faults = tree.marked(solution.is_fault)
   spec alternatives = tree.marked(solution.is_alternative)
 
-  require tree.is_grouped(solution), tree.is_tie_at(solution, breaks, tree.nodes, top, tie)
+  require tree.marks_found_broken(reports, problem.is_found_broken)
+  require tree.is_grouped(solution), tree.is_tie_at(solution, problem, tree.nodes, top, tie)
   require alternatives.has(head), tree.position(head) == top
   require any node in tree.nodes { tree.is_in_tie(solution, top, node) }
 
   claim tree.is_highest(alternatives, head)
-  claim tree.is_tie_under(faults, breaks, alternatives, head, tie)
+  claim tree.is_tie_under(reports, faults, alternatives, head, tie)
   claim every node in tree.nodes {
     tree.is_in_tie(solution, top, node) == tree.supplies(head, node.name)
   }
@@ -89,33 +91,40 @@ proof fn tie_agrees(
 proof fn tie_has_alternative(
   tree: SupplyTree,
   solution: Solution,
-  breaks: [Text],
+  problem: Problem,
   top: Size,
   tie: Tie,
   row: Size,
 ) {
-  require tree.is_tie_at(solution, breaks, tree.nodes, top, tie), row < tree.nodes.size
+  require tree.is_tie_at(solution, problem, tree.nodes, top, tie), row < tree.nodes.size
   require tree.is_in_tie(solution, top, tree.nodes[row])
   require solution.is_alternative.get(tree.position(tree.nodes[row].name)) == true
   claim tie.alternatives.has(tree.nodes[row].name)
 }
 
-proof fn ties_agree(tree: SupplyTree, solution: Solution, breaks: [Text], tie_at: Map<Size, Tie>) {
+proof fn ties_agree(
+  tree: SupplyTree,
+  solution: Solution,
+  reports: [Report],
+  problem: Problem,
+  tie_at: Map<Size, Tie>,
+) {
   spec faults = tree.marked(solution.is_fault)
   spec alternatives = tree.marked(solution.is_alternative)
 
-  require tree.is_grouped(solution), tree.holds_ties(solution, breaks, tree.nodes, tie_at)
+  require tree.marks_found_broken(reports, problem.is_found_broken)
+  require tree.is_grouped(solution), tree.holds_ties(solution, problem, tree.nodes, tie_at)
 
-  claim tree.lists_ties(faults, breaks, alternatives, tie_at.values())
+  claim tree.lists_ties(reports, faults, alternatives, tie_at.values())
 
   prove every top, tie in tie_at {
     any head in alternatives {
       tree.is_highest(alternatives, head)
-        and tree.is_tie_under(faults, breaks, alternatives, head, tie)
+        and tree.is_tie_under(reports, faults, alternatives, head, tie)
     }
   } by {
     if alternatives.first_where(name => tree.position(name) == top) is some(head) {
-      tie_agrees(tree, solution, breaks, head, top, tie)
+      tie_agrees(tree, solution, reports, problem, head, top, tie)
     }
   }
 
@@ -124,7 +133,7 @@ proof fn ties_agree(tree: SupplyTree, solution: Solution, breaks: [Text], tie_at
     any tie in tie_at.values() { tie.alternatives.has(name) }
   } by {
     if solution.tie_heads[tree.position(name)] is some(top) {
-      tie_has_alternative(tree, solution, breaks, top, tie_at[top], tree.row_named[name])
+      tie_has_alternative(tree, solution, problem, top, tie_at[top], tree.row_named[name])
     }
   }
 }
@@ -155,13 +164,13 @@ proof fn order_is_kept(tree: SupplyTree, solution: Solution, tops: [Size], head:
 
 proof fn tie_covers_branch(
   tree: SupplyTree,
+  reports: [Report],
   faults: [Text],
-  breaks: [Text],
   alternatives: [Text],
   head: Text,
   tie: Tie,
 ) {
-  require tree.is_tie_under(faults, breaks, alternatives, head, tie),
+  require tree.is_tie_under(reports, faults, alternatives, head, tie),
     alternatives.has(head),
     has_node(tree.nodes, head)
   claim every node in tree.nodes {
@@ -180,12 +189,14 @@ proof fn tie_covers_branch(
 proof fn order_agrees(
   tree: SupplyTree,
   solution: Solution,
-  breaks: [Text],
+  reports: [Report],
+  problem: Problem,
   tie_at: Map<Size, Tie>,
 ) {
   spec alternatives = tree.marked(solution.is_alternative)
 
-  require tree.is_grouped(solution), tree.holds_ties(solution, breaks, tree.nodes, tie_at)
+  require tree.marks_found_broken(reports, problem.is_found_broken)
+  require tree.is_grouped(solution), tree.holds_ties(solution, problem, tree.nodes, tie_at)
   require tree.begin_in_order(solution, tie_at.keys(), tree.nodes.size)
 
   claim tree.are_in_order(tie_at.values())
@@ -193,8 +204,8 @@ proof fn order_agrees(
   marked_names_agree(tree, solution.is_alternative)
   prove every top, tie in tie_at { tree.first_row(tie) == tree.first_row_under(solution, top) } by {
     if alternatives.first_where(name => tree.position(name) == top) is some(head) {
-      tie_agrees(tree, solution, breaks, head, top, tie)
-      tie_covers_branch(tree, tree.marked(solution.is_fault), breaks, alternatives, head, tie)
+      tie_agrees(tree, solution, reports, problem, head, top, tie)
+      tie_covers_branch(tree, reports, tree.marked(solution.is_fault), alternatives, head, tie)
     }
   }
 }

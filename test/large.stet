@@ -114,7 +114,7 @@ fn every_node_is_found_broken(tree: SupplyTree) {
   confirm(diagnosis.faults[0].explains.size == 2 * half, "it cites every report")
 }
 
-// The chain is listed from its far end up, so the source is the last break, but the first repair.
+// The chain is listed from its far end up, so the source is the last node, but the first repair.
 fn a_chain_is_found_broken() {
   var nodes = List<Node>()
   for n in reverse 1..2 * half { nodes.push(equipment("pole {n}", "pole {n - 1}", 5)) }

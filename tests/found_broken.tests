@@ -18,7 +18,7 @@ test "a node that was found broken costs nothing, for one diagnosis only" {
   expect sum_of(later) == "30 = 30 + 0 + 0" and is_clear(later)
 }
 
-test "the silent customers beneath a found node are charged and listed" {
+test "the silent customers beneath a node that was found broken are charged and listed" {
   diagnosis = feeder().diagnose_with_silence([found_broken("north")], Silence { usual_cost: 4 })
   expect explained_by_fault(diagnosis) == ["north [0]"]
   expect diagnosis.faults[0].silent
@@ -26,7 +26,7 @@ test "the silent customers beneath a found node are charged and listed" {
   expect sum_of(diagnosis) == "12 = 0 + 0 + 12" and is_clear(diagnosis)
 }
 
-test "a finding outweighs a working report, and lets no other node off" {
+test "a crew's report outweighs a working report, and lets no other node off" {
   diagnosis = feeder().diagnose([found_broken("east"), working("Ben", 100), outage("Cleo", 10)])
   expect explained_by_fault(diagnosis) == ["east [0]"] and diagnosis.affected() == ["Ada", "Ben"]
   expect diagnosis.doubted
@@ -49,7 +49,7 @@ test "a customer who was found broken isn't silent, even beside a working report
   expect sum_of(diagnosis) == "7 = 0 + 7 + 0"
 }
 
-test "found nodes come in the order of the nodes" {
+test "faults that were found broken come in the order of the nodes" {
   diagnosis = feeder().diagnose([found_broken("west"), found_broken("east")])
   expect explained_by_fault(diagnosis) == ["east [1]", "west [0]"]
   expect sum_of(diagnosis) == "0 = 0 + 0 + 0" and is_clear(diagnosis)
@@ -63,7 +63,7 @@ test "another branch can still have a tie" {
   expect diagnosis.ties == [Tie { alternatives: ["west"], maybe_affected: ["Cleo", "Dev"] }]
 }
 
-test "a finding contradicts a certain working report at it or beneath it, but not above" {
+test "a crew's report contradicts a certain working report at or beneath its node, but not above" {
   node = each("Ada", "east")
   pair = Contradiction {
     outage: Citation { index: 0, node: "east" },
@@ -86,7 +86,7 @@ test "a contradiction with a node that was found broken is worded as for a certa
     == "report 1 is certain that east is out, but report 2 is certain that Ada is working"
 }
 
-test "a finding about an unknown node is refused" {
+test "a report that an unknown node was found broken is refused" {
   expect feeder()
     .diagnose([outage("Ada", 50), found_broken("south")]) fails ReportError.unknown_node(Citation {
       index: 1,
@@ -103,9 +103,9 @@ test "a record can't say that a node was found broken, and also be working or op
   }
 }
 
-// No suspected fault lies beneath another, so in these the higher one lists the crew's finding.
+// No suspected fault lies beneath another, so in these the higher one lists the lower one.
 
-test "a found node gives way to a node above it that's found broken or certainly out" {
+test "a node that was found broken gives way to one above it that's found broken or certainly out" {
   both = feeder().diagnose([found_broken("east"), found_broken("feeder")])
   expect explained_by_fault(both) == ["feeder [0, 1]"]
   expect sum_of(both) == "0 = 0 + 0 + 0" and is_clear(both)
@@ -115,13 +115,13 @@ test "a found node gives way to a node above it that's found broken or certainly
   expect sum_of(out) == "30 = 30 + 0 + 0" and is_clear(out)
 }
 
-test "a found node gives way to a cheaper fault above it" {
+test "a node that was found broken gives way to a cheaper fault above it" {
   diagnosis = feeder().diagnose([found_broken("east"), outage("Cleo", 50), outage("Eve", 50)])
   expect explained_by_fault(diagnosis) == ["feeder [0, 1, 2]"]
   expect sum_of(diagnosis) == "30 = 30 + 0 + 0" and is_clear(diagnosis)
 }
 
-test "a break beneath a suspected fault is listed, and is among the repairs" {
+test "a node that was found broken beneath a fault is listed, and is among the repairs" {
   diagnosis = feeder().diagnose([found_broken("Ada"), outage("Ben", 50)])
   expect explained_by_fault(diagnosis) == ["east [0, 1]"]
     and diagnosis.faults[0].found_broken == ["Ada"]
@@ -140,7 +140,7 @@ test "the repairs go fault by fault, each before the nodes that were found broke
   expect sum_of(diagnosis) == "44 = 40 + 0 + 4" and is_clear(diagnosis)
 }
 
-test "a fault lists each break once, in the order of the nodes, and is repaired just once itself" {
+test "a fault lists what was found broken once each and in order, and is repaired once itself" {
   diagnosis = feeder().diagnose(["Gus", "feeder", "east", "Gus"].map(name => found_broken(name)))
   expect explained_by_fault(diagnosis) == ["feeder [0, 1, 2, 3]"]
   expect diagnosis.faults[0].found_broken == ["feeder", "east", "Gus"]
@@ -148,7 +148,7 @@ test "a fault lists each break once, in the order of the nodes, and is repaired 
   expect sum_of(diagnosis) == "0 = 0 + 0 + 0" and is_clear(diagnosis)
 }
 
-test "a fault above a found node that only ties doesn't replace it, or put it in question" {
+test "a higher node that only ties doesn't replace one found broken, or put it in question" {
   diagnosis = feeder().diagnose([found_broken("east"), outage("Cleo", 50), outage("Eve", 10)])
   expect explained_by_fault(diagnosis) == ["east [0]", "west [1]"]
     and sum_of(diagnosis) == "30 = 20 + 10 + 0"

@@ -41,7 +41,7 @@ pub fn check_against_model(world: World) {
   expect silent.map(each => each.name).sorted() == world.silent(faults).sorted()
   expect silent.sum(each => i128(each.cost)) == diagnosis.cost_of_silence
 
-  // A finding is never doubted, and its node is a fault unless it's always beneath another.
+  // A node that was found broken is never in doubt, and is a fault unless it's always beneath one.
   for report in world.reports_where(report => report.is_found_broken) {
     expect not diagnosis.doubted.has(report)
     expect faults.has(report.node) == cheapest.any(other => {
@@ -57,11 +57,11 @@ fn check_repairs(world: World, diagnosis: Diagnosis) {
   names = world.nodes.map(node => node.name)
   faults = diagnosis.suspects()
 
-  // No break is left unrepaired, and no crew is sent twice or for nothing.
+  // No broken node is left unrepaired, and no crew is sent twice or for nothing.
   broken = names.filter(name => faults.has(name) or world.is_found_broken(name))
   expect diagnosis.repairs().sorted() == broken.sorted()
 
-  // Each fault comes before the breaks beneath it.
+  // Each fault comes before the nodes that were found broken beneath it.
   expect diagnosis.repairs() == faults.flat_map(fault => {
     [fault] + broken.filter(name => name != fault and world.supplies(fault, name))
   })
@@ -74,7 +74,7 @@ fn check_ties(world: World, diagnosis: Diagnosis, cheapest: [List<Text>]) {
     names.filter(name => not faults.has(name) and cheapest.any(other => other.has(name)))
   expect diagnosis.alternatives().sorted() == alternatives.sorted()
 
-  // What a crew has seen is never put in question.
+  // No tie puts in question a node that was found broken.
   named = diagnosis.ties.flat_map(tie => tie.faults + tie.alternatives)
   expect not named.any(name => world.is_found_broken(name))
 

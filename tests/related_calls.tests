@@ -7,7 +7,7 @@ import ./model { World }
 import ./model_checks { diagnose }
 import ./random_worlds { random_world, small_costs }
 
-test "a finding is a certain outage on a tree where its node costs nothing" (seed: u64) {
+test "finding a node broken is a certain outage on a tree where it costs nothing" (seed: u64) {
   world = random_world(:silence_and_found_broken, seed, small_costs)
   rebuilt = World {
     ..world,
@@ -24,7 +24,7 @@ test "a finding is a certain outage on a tree where its node costs nothing" (see
     return
   }
 
-  // The only differences are that the faults list the found nodes, and the ties leave them out.
+  // The only differences are that the faults list those nodes, and the ties leave them out.
   faults = expected.faults.map(fault => {
     Fault { ..fault, found_broken: world.describe(fault.node).found_broken }
   })

@@ -11,13 +11,13 @@ test "a report that's given twice counts twice" {
   expect feeder().diagnose([call, call]).suspects() == ["east"]
 }
 
-test "a later report never replaces a finding" {
+test "a later report never replaces one that a node was found broken" {
   stale = [found_broken("east"), outage("Cleo", 50)]
   expect feeder().diagnose(stale + [working("Ada", 100)]).suspects() == ["east", "west"]
   expect feeder().diagnose(stale + [certainly_working("Ada")]) fails ReportError.contradictory(_)
 }
 
-test "dropping a repaired node's reports leaves just the break that's beneath it" {
+test "dropping a repaired node's reports leaves just the broken node that's beneath it" {
   reports: List<Report> = [found_broken("east"), outage("Ben", 50), found_broken("Ada")]
   expect feeder().diagnose(reports).repairs() == ["east", "Ada"]
 
