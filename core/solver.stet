@@ -115,11 +115,11 @@ pub fn solve(problem: Problem, certain: Certainties) -> Solution {
   prove every other: List<Bool> {
     if problem.is_cheapest(other) {
       every node in 0..problem.links.size {
-        differs_only_in_ties(problem, is_fault, is_alternative, other, node)
+        fits_answer(problem, is_fault, is_alternative, other, node)
       }
     }
   } by {
-    cheapest_differs_only_in_ties(problem, is_fault, is_alternative, other)
+    cheapest_fits_answer(problem, is_fault, is_alternative, other)
   }
 
   prove every node, is_tied in is_alternative {
@@ -216,7 +216,7 @@ fn choose(certain: Certainties, node: Size, if_failed: i128, if_working: i128) -
 fn pass_down(problem: Problem, is_marked: [Bool]) -> List<Size?> {
   proved require is_marked.size == problem.links.size
   claim result.size == problem.links.size
-  claim every node, top in result { is_highest(problem, is_marked, node, top) }
+  claim every node, top in result { is_top_for(problem, is_marked, node, top) }
   claim problem.groups_by_top(is_marked, result)
 
   var highest = List<Size?>()
@@ -296,6 +296,7 @@ pub spec fn Solution.has_every_alternative(self, problem: Problem) -> Bool {
   }
 }
 
+// This says of positions what `SupplyTree.differs_only_in_ties` says of names.
 pub spec fn Solution.differs_only_in_ties(self, problem: Problem, other: [Bool]) -> Bool {
   every node in 0..problem.links.size {
     is_fault = @is_fault.get(node) == true

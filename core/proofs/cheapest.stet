@@ -271,7 +271,8 @@ proof fn following_is_cheapest(problem: Problem, failed: [Bool]) {
 
 // What the pass down works out.
 
-spec fn is_highest(problem: Problem, is_marked: [Bool], node: Int, highest: Size?) -> Bool {
+// Whether `highest` is the highest marked node at or above `node`, or is none if there isn't one.
+spec fn is_top_for(problem: Problem, is_marked: [Bool], node: Int, highest: Size?) -> Bool {
   top = highest else return not problem.is_out(is_marked, node)
   problem.is_out(is_marked, node)
     and problem.is_top_mark(is_marked, top)

@@ -64,7 +64,9 @@ proof fn cheapest_fits_choice(problem: Problem, other: [Bool], node: Int) {
   excess_is_not_negative(problem, other, node)
 }
 
-spec fn differs_only_in_ties(
+// Whether, at one node, `other` cuts off what the answer does, blames only a fault or an
+// alternative, and is just the same as the answer unless the node is in a tie.
+spec fn fits_answer(
   problem: Problem,
   is_fault: [Bool],
   is_alternative: [Bool],
@@ -80,7 +82,7 @@ spec fn differs_only_in_ties(
         and problem.is_top_mark(other, node) == (is_fault.get(node) == true))
 }
 
-proof fn differs_only_in_ties_at(
+proof fn cheapest_fits_answer_at(
   problem: Problem,
   is_fault: [Bool],
   is_alternative: [Bool],
@@ -90,15 +92,15 @@ proof fn differs_only_in_ties_at(
   require is_answer(problem, is_fault, is_alternative), 0 <= node < problem.links.size
   require problem.allows(other), problem.cost(other) <= sources_cost(problem, 0)
   decreases node
-  claim differs_only_in_ties(problem, is_fault, is_alternative, other, node)
+  claim fits_answer(problem, is_fault, is_alternative, other, node)
 
   cheapest_fits_choice(problem, other, node)
   if problem.parent(node) is some(parent) {
-    differs_only_in_ties_at(problem, is_fault, is_alternative, other, parent)
+    cheapest_fits_answer_at(problem, is_fault, is_alternative, other, parent)
   }
 }
 
-proof fn cheapest_differs_only_in_ties(
+proof fn cheapest_fits_answer(
   problem: Problem,
   is_fault: List<Bool>,
   is_alternative: [Bool],
@@ -108,14 +110,14 @@ proof fn cheapest_differs_only_in_ties(
     is_answer(problem, is_fault, is_alternative),
     problem.is_cheapest(other)
   claim every node in 0..problem.links.size {
-    differs_only_in_ties(problem, is_fault, is_alternative, other, node)
+    fits_answer(problem, is_fault, is_alternative, other, node)
   }
 
   following_is_cheapest(problem, is_fault)
   prove every node in 0..problem.links.size {
-    differs_only_in_ties(problem, is_fault, is_alternative, other, node)
+    fits_answer(problem, is_fault, is_alternative, other, node)
   } by {
-    differs_only_in_ties_at(problem, is_fault, is_alternative, other, node)
+    cheapest_fits_answer_at(problem, is_fault, is_alternative, other, node)
   }
 }
 
@@ -130,7 +132,7 @@ proof fn cheapest_blame_is_alternative(
   require problem.is_cheapest(problem.blaming(is_fault, node))
   claim is_alternative[node]
 
-  cheapest_differs_only_in_ties(problem, is_fault, is_alternative, problem.blaming(is_fault, node))
+  cheapest_fits_answer(problem, is_fault, is_alternative, problem.blaming(is_fault, node))
   if problem.parent(node) is some(parent) {
     blaming_adds_one_branch(problem, is_fault, node, parent)
   }
