@@ -217,13 +217,11 @@ pub fn SupplyTree.diagnose_with_silence(self, reports: [Report], silence: Silenc
     names_once(@nodes, result.affected()) and names_once(@nodes, result.alternatives())
   }
 
-  exception_costs = @place(silence.exceptions)
-  spec placed = exception_costs
+  silence_costs = @price_silence(silence)
   evidence = @locate(reports)
-  silence_costs = @keep_silent(@inherit(exception_costs, silence.usual_cost), evidence)
+  is_silent = @mark_silent(reports, evidence)
   is_found_broken = @mark_found_broken(reports, evidence)
-  problem = Problem { links: @links, reports: evidence, silence_costs, is_found_broken }
-  proof silence_costs_agree(self, reports, silence, placed, problem)
+  problem = Problem { links: @links, reports: evidence, silence_costs, is_silent, is_found_broken }
   proof contradictions_agree(self, reports, silence, problem)
   certain = Certainties.of(problem)
   conflicts = certainty.conflicts(problem, certain)

@@ -4,9 +4,16 @@ import ./problem { Cost, Link }
 fn conflicts_among(reports: [Evidence]) -> List<Conflict> {
   parents: List<Size?> = [none, 0, 1, 0, none]
   links = parents.map(parent => Link { parent, failure_cost: 1 })
-  silence_costs = List<Cost?>.filled(links.size, none)
-  is_found_broken = List.filled(links.size, false)
-  problem = Problem { links, reports, silence_costs, is_found_broken }
+  silence_costs = List<Cost>.filled(links.size, 0)
+  unmarked = List.filled(links.size, false)
+  problem = Problem {
+    links,
+    reports,
+    silence_costs,
+    is_silent: unmarked,
+    is_found_broken: unmarked,
+  }
+
   conflicts(problem, Certainties.of(problem))
 }
 

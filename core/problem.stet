@@ -20,17 +20,23 @@ pub fn Evidence.is_certainly_out(self) -> Bool { not @is_working and @doubt_cost
 pub data Problem {
   links: [Link],
   reports: [Evidence],
-  silence_costs: [Cost?],  // What it costs to cut off each node that's a silent customer.
+  silence_costs: [Cost],  // What each node would cost to cut off, if it were a silent customer.
+  is_silent: [Bool],
   is_found_broken: [Bool],
 }
   where is_ordered(links)
     and reports.all(report => report.node < links.size)
     and silence_costs.size == links.size
+    and is_silent.size == links.size
     and is_found_broken.size == links.size
 
 // A failure that has been seen costs nothing to believe.
 pub fn Problem.cost_to_blame(self, node: Size) -> Cost {
   if @is_found_broken[node] { 0 } else { @links[node].failure_cost }
+}
+
+pub fn Problem.cost_to_cut_off(self, node: Size) -> Cost {
+  if @is_silent[node] { @silence_costs[node] } else { 0 }
 }
 
 pub fn is_ordered(links: [Link]) -> Bool {
@@ -137,7 +143,7 @@ pub spec fn Problem.doubt_cost(self, failed: [Bool], report: Evidence) -> Int {
 pub spec fn Problem.silence_at(self, node: Int) -> Int {
   claim 0 <= result <= Int.max_value()
 
-  if @silence_costs.get(node) is some(some(cost)) { cost } else { 0 }
+  if @is_silent.get(node) == true { @silence_costs.get(node) else 0 } else { 0 }
 }
 
 pub spec fn Problem.silence_cost(self, failed: [Bool], node: Int) -> Int {

@@ -187,7 +187,8 @@ fn own_branches(problem: Problem) -> List<Branch> {
   claim result.size == problem.links.size
   claim every node, branch in result { branch.holds(own_costs(problem, problem.reports, node)) }
 
-  var branches = problem.silence_costs.map(cost => Branch { if_out: cost else 0 })
+  var branches =
+    List.filled_by(problem.links.size, node => Branch { if_out: problem.cost_to_cut_off(node) })
   for at, report in problem.reports {
     invariant fit_within(branches, problem.links.size + at, 0)
 
@@ -281,8 +282,8 @@ fn add_up_silence(problem: Problem, causes: [Size?]) -> i128 {
   claim result == range_list(0, causes.size).sum(node => silence_given(problem, causes, node))
 
   var total: i128 = 0
-  for node, silence_cost in problem.silence_costs {
-    if causes[node] is not none and silence_cost is some(cost) { total += cost }
+  for node, cause in causes {
+    if cause is not none { total += problem.cost_to_cut_off(node) }
   }
 
   total

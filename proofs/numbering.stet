@@ -22,7 +22,8 @@ spec fn SupplyTree.locates(self, reports: [Report], evidence: [Evidence]) -> Boo
 spec fn SupplyTree.poses(self, reports: [Report], silence: Silence, problem: Problem) -> Bool {
   problem.links == @links
     and @locates(reports, problem.reports)
-    and @charges(reports, silence, problem.silence_costs)
+    and @prices_silence(silence, problem.silence_costs)
+    and @marks_silent(reports, problem.is_silent)
     and @marks_found_broken(reports, problem.is_found_broken)
 }
 

@@ -2,70 +2,37 @@
 
 part of faultfinder
 
-// Whether `costs` has each exception's cost at its node's position, and nothing else.
-spec fn SupplyTree.places(self, exceptions: [Exception], costs: [Cost?]) -> Bool {
-  costs.size == @nodes.size and every row, node in @nodes {
-    costs[@position_of_row[row]] == exceptions.first_where(given => given.node == node.name)?.cost
-  }
-}
-
-// The nearest of `costs` at or above a position, or else the usual one.
-spec fn SupplyTree.inherited(self, costs: [Cost?], usual_cost: Cost, position: Int) -> Cost {
-  decreases max(position, 0)
-
-  if costs.get(position) is some(some(own)) { return own }
-  parent = @links.get(position)?.parent else return usual_cost
-  @inherited(costs, usual_cost, parent)
-}
-
-// Whether `costs` has each silent customer's cost at their position, and nothing else.
-spec fn SupplyTree.charges(self, reports: [Report], silence: Silence, costs: [Cost?]) -> Bool {
-  costs.size == @nodes.size and every row, node in @nodes {
-    if is_silent(reports, node) {
-      costs[@position_of_row[row]] == @silence_cost(silence, node.name)
-    } else {
-      costs[@position_of_row[row]] is none
+// Whether just the exceptions' positions are marked, and `after` is `before` with their costs
+// there.
+spec fn SupplyTree.applies(
+  self,
+  exceptions: [Exception],
+  before: [Cost],
+  after: [Cost],
+  is_marked: [Bool],
+) -> Bool {
+  before.size == @nodes.size
+    and after.size == @nodes.size
+    and is_marked.size == @nodes.size
+    and every row, node in @nodes {
+      position = @position_of_row[row]
+      own = exceptions.first_where(given => given.node == node.name)
+      is_marked[position] == (own is not none)
+        and after[position] == (own?.cost else before[position])
     }
+}
+
+// Whether `costs` has each node's silence cost at its position.
+spec fn SupplyTree.prices_silence(self, silence: Silence, costs: [Cost]) -> Bool {
+  costs.size == @nodes.size and every row, node in @nodes {
+    costs[@position_of_row[row]] == @silence_cost(silence, node.name)
   }
 }
 
-proof fn inherited_agrees(tree: SupplyTree, silence: Silence, placed: [Cost?], name: Str) {
-  require tree.places(silence.exceptions, placed), tree.row_named.has(name)
-  decreases tree.position(name)
-  claim tree.inherited(placed, silence.usual_cost, tree.position(name))
-    == tree.silence_cost(silence, name)
-
-  if parent_of(tree.nodes, name) is some(parent) { inherited_agrees(tree, silence, placed, parent) }
-}
-
-proof fn silence_costs_agree(
-  tree: SupplyTree,
-  reports: [Report],
-  silence: Silence,
-  placed: [Cost?],
-  problem: Problem,
-) {
-  require tree.places(silence.exceptions, placed),
-    tree.locates(reports, problem.reports),
-    problem.links == tree.links
-  require every row, node in tree.nodes {
-    position = tree.position_of_row[row]
-    if node.is_customer
-        and every report in problem.reports { report.is_working or report.node != position } {
-      problem.silence_costs[position] == tree.inherited(placed, silence.usual_cost, position)
-    } else {
-      problem.silence_costs[position] is none
-    }
-  }
-
-  claim tree.charges(reports, silence, problem.silence_costs)
-
-  prove every row, node in tree.nodes {
-    tree.inherited(placed, silence.usual_cost, tree.position_of_row[row])
-      == tree.silence_cost(silence, node.name)
-  } by {
-    inherited_agrees(tree, silence, placed, node.name)
-  }
+// Whether just the positions of the silent customers are marked.
+spec fn SupplyTree.marks_silent(self, reports: [Report], is_marked: [Bool]) -> Bool {
+  is_marked.size == @nodes.size
+    and every row, node in @nodes { is_marked[@position_of_row[row]] == is_silent(reports, node) }
 }
 
 proof fn silence_sums_agree(
@@ -97,7 +64,7 @@ proof fn silence_sums_agree(
 }
 
 spec fn SupplyTree.is_charged(self, problem: Problem, node: Node) -> Bool {
-  node.is_customer and problem.silence_costs.get(@position(node.name)) is some(some(_))
+  node.is_customer and problem.is_silent.get(@position(node.name)) == true
 }
 
 // Whether a fault lists just those of `nodes` that it cuts off and the core charges for.
@@ -114,8 +81,7 @@ proof fn silent_list_agrees(
   problem: Problem,
   fault: Fault,
 ) {
-  require tree.charges(reports, silence, problem.silence_costs),
-    tree.lists_charged(problem, tree.nodes, fault)
+  require tree.poses(reports, silence, problem), tree.lists_charged(problem, tree.nodes, fault)
   claim tree.lists_silent(reports, silence, fault)
 }
 
@@ -126,7 +92,7 @@ proof fn silent_lists_agree(
   problem: Problem,
   faults: [Fault],
 ) {
-  require tree.charges(reports, silence, problem.silence_costs)
+  require tree.poses(reports, silence, problem)
   require every fault in faults { tree.lists_charged(problem, tree.nodes, fault) }
   claim every fault in faults { tree.lists_silent(reports, silence, fault) } by {
     silent_list_agrees(tree, reports, silence, problem, fault)

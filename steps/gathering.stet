@@ -59,8 +59,8 @@ fn SupplyTree.faults_in(
     if problem.is_found_broken[position] { fault.found_broken.push(name) }
     if @nodes[row].is_customer {
       fault.customers.push(name)
-      if problem.silence_costs[position] is some(cost) {
-        fault.silent.push(SilentCustomer { name, cost })
+      if problem.is_silent[position] {
+        fault.silent.push(SilentCustomer { name, cost: problem.silence_costs[position] })
       }
     }
   }

@@ -34,79 +34,83 @@ fn SupplyTree.mark_found_broken(self, reports: [Report], evidence: [Evidence]) -
   is_marked
 }
 
-// Puts each exception's cost at its node's position.
-fn SupplyTree.place(self, exceptions: [Exception]) -> List<Cost?> fails SilenceError {
+// Marks the position of each silent customer.
+fn SupplyTree.mark_silent(self, reports: [Report], evidence: [Evidence]) -> List<Bool> {
+  proved require @locates(reports, evidence)
+  claim never panics
+  claim @marks_silent(reports, result)
+
+  var is_marked = List.filled(@nodes.size, false)
+  for row, node in @nodes {
+    invariant every done in 0..row {
+      is_marked[@position_of_row[done]] == @nodes[done].is_customer
+    }
+
+    is_marked[@position_of_row[row]] = node.is_customer
+  }
+
+  // A working report leaves the silence, or a weak one would make its customer cheaper to cut off.
+  for index, report in evidence {
+    invariant @marks_silent(reports[..index], is_marked)
+
+    if not report.is_working { is_marked[report.node] = false }
+  }
+
+  is_marked
+}
+
+// Gives each position the silence cost of the nearest exception at or above it, or else the usual
+// one.
+fn SupplyTree.price_silence(self, silence: Silence) -> List<Cost> fails SilenceError {
+  claim never panics
+  claim succeeds == @accepts(silence.exceptions)
+  claim if succeeds { @prices_silence(silence, result) }
+  claim if fails SilenceError(error) { @is_first_wrong(silence.exceptions, error) }
+
+  var costs = List.filled(@nodes.size, silence.usual_cost)
+  has_exception = @apply_silence_exceptions(silence.exceptions, edit costs)
+  spec own_costs = costs
+  for position, link in @links {
+    invariant costs.size == @nodes.size and every row, at in @position_of_row {
+      costs[at]
+        == if at < position { @silence_cost(silence, @nodes[row].name) } else { own_costs[at] }
+    }
+
+    if not has_exception[position] and link.parent is some(parent) {
+      costs[position] = costs[parent]
+    }
+  }
+
+  costs
+}
+
+// Sets the cost at each exception's own position, and returns a mark for each of those positions.
+fn SupplyTree.apply_silence_exceptions(
+  self,
+  exceptions: [Exception],
+  edit costs: List<Cost>,
+) -> List<Bool> fails SilenceError {
+  proved require costs.size == @nodes.size
   claim never panics
   claim succeeds == @accepts(exceptions)
-  claim if succeeds { @places(exceptions, result) }
+  claim if succeeds { @applies(exceptions, old costs, costs, result) }
   claim if fails SilenceError(error) { @is_first_wrong(exceptions, error) }
 
-  var costs = List<Cost?>.filled(@nodes.size, none)
+  var is_marked = List.filled(@nodes.size, false)
   for index, given in exceptions {
-    invariant @accepts(exceptions[..index]) and @places(exceptions[..index], costs)
+    invariant @accepts(exceptions[..index])
+    invariant @applies(exceptions[..index], old costs, costs, is_marked)
 
     row = @row_named.get(given.node)
       else fail :unknown_exception(Citation { index, node: given.node })
     position = @position_of_row[row]
-    if costs[position] is not none {
+    if is_marked[position] {
       fail :repeated_exception(Citation { index, node: given.node })
     }
 
+    is_marked[position] = true
     costs[position] = given.cost
   }
 
-  costs
-}
-
-// Gives each position with no cost of its own its parent's cost, or at a source, the usual one.
-fn SupplyTree.inherit(self, take costs: List<Cost?>, usual_cost: Cost) -> List<Cost?> {
-  proved require costs.size == @nodes.size
-  claim never panics
-  claim result.size == @nodes.size
-  claim every position, cost in result { cost == @inherited(old costs, usual_cost, position) }
-
-  for position, link in @links {
-    invariant every at, cost in costs {
-      if at < position {
-        cost == @inherited(old costs, usual_cost, at)
-      } else {
-        cost == (old costs)[at]
-      }
-    }
-
-    if costs[position] is none {
-      costs[position] = if link.parent is some(parent) { costs[parent] } else { usual_cost }
-    }
-  }
-
-  costs
-}
-
-// Given a silence cost at every position, keeps just those of the silent customers.
-fn SupplyTree.keep_silent(self, take costs: List<Cost?>, evidence: [Evidence]) -> List<Cost?> {
-  proved require costs.size == @nodes.size, every report in evidence { report.node < @nodes.size }
-  claim never panics
-  claim result.size == @nodes.size
-  claim every row, node in @nodes {
-    position = @position_of_row[row]
-    is_kept = node.is_customer
-      and every report in evidence { report.is_working or report.node != position }
-    result[position] == if is_kept { (old costs)[position] } else { none }
-  }
-
-  for row, node in @nodes {
-    invariant every each, position in @position_of_row {
-      costs[position]
-        == if each >= row or @nodes[each].is_customer { (old costs)[position] } else { none }
-    }
-
-    if not node.is_customer { costs[@position_of_row[row]] = none }
-  }
-
-  // A working report leaves the silence, or a weak one would make its customer cheaper to cut off.
-  for report in evidence {
-    if not report.is_working { costs[report.node] = none }
-  }
-
-  costs
+  is_marked
 }
