@@ -261,7 +261,7 @@ pub fn SupplyTree.diagnose_with_silence(self, reports: [Report], silence: Silenc
     ties: @ties_in(solution, reports, problem),
   }
 
-  proof silent_lists_agree(self, reports, silence, problem, diagnosis.faults)
+  proof faults_agree(self, reports, silence, problem, diagnosis.faults)
   proof silent_are_listed_once(self, reports, silence, diagnosis.faults)
   proof lists_add_up(self, reports, silence, diagnosis.faults)
   proof no_outage_is_lost(self, reports, diagnosis)

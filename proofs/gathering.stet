@@ -27,6 +27,49 @@ spec fn SupplyTree.holds_faults(self, is_fault: [Bool], fault_at: Map<Size, Faul
     }
 }
 
+spec fn Fault.is_empty(self) -> Bool {
+  @customers.is_empty() and @explains.is_empty() and @silent.is_empty() and @found_broken.is_empty()
+}
+
+// Whether a fault's lists are right, as far as the nodes and the reports that are done.
+spec fn SupplyTree.fills(
+  self,
+  problem: Problem,
+  nodes_done: [Node],
+  reports_done: [Report],
+  fault: Fault,
+) -> Bool {
+  fault.customers == @customers_of(fault.node, nodes_done)
+    and fault.found_broken == @marked_under(problem.is_found_broken, fault.node, nodes_done)
+    and fault.silent.map(each => each.name)
+      == @marked_under(problem.is_silent, fault.node, nodes_done)
+    and (every each in fault.silent {
+      problem.silence_costs.get(@position(each.name)) == each.cost
+    })
+    and @lists_outages(reports_done, fault)
+}
+
+// The marked nodes among `nodes` that are at a fault or beneath it.
+spec fn SupplyTree.marked_under(self, is_marked: [Bool], fault: Str, nodes: [Node]) -> [Text] {
+  names_where(
+    nodes,
+    node => is_marked.get(@position(node.name)) == true and @supplies(fault, node.name),
+  )
+}
+
+// Whether `fault_at` has every fault, with its lists filled that far.
+spec fn SupplyTree.has_gathered(
+  self,
+  solution: Solution,
+  problem: Problem,
+  nodes_done: [Node],
+  reports_done: [Report],
+  fault_at: Map<Size, Fault>,
+) -> Bool {
+  @holds_faults(solution.is_fault, fault_at)
+    and every _, fault in fault_at { @fills(problem, nodes_done, reports_done, fault) }
+}
+
 // What gathering needs of the core's answer.
 spec fn SupplyTree.is_grouped(self, solution: Solution) -> Bool {
   faults = @marked(solution.is_fault)
@@ -102,6 +145,54 @@ proof fn faults_are_not_nested(tree: SupplyTree, problem: Problem, is_fault: [Bo
     every lower in faults { upper == lower or not tree.supplies(upper, lower) }
   } by {
     supplies_agrees(tree, problem, upper, lower)
+  }
+}
+
+// A node's cause leads to the one fault that cuts it off.
+proof fn cause_is_supplier(
+  tree: SupplyTree,
+  solution: Solution,
+  fault_at: Map<Size, Fault>,
+  row: Size,
+) {
+  require tree.is_grouped(solution), tree.holds_faults(solution.is_fault, fault_at)
+  require row < tree.nodes.size
+
+  spec cause = solution.causes[tree.position_of_row[row]]
+  claim cause is not some(position) or fault_at.has(position)
+  claim every position, fault in fault_at {
+    (cause == position) == tree.supplies(fault.node, tree.nodes[row].name)
+  }
+
+  marked_names_agree(tree, solution.is_fault)
+}
+
+proof fn fault_agrees(
+  tree: SupplyTree,
+  reports: [Report],
+  silence: Silence,
+  problem: Problem,
+  fault: Fault,
+) {
+  require tree.poses(reports, silence, problem), tree.fills(problem, tree.nodes, reports, fault)
+  claim fault.found_broken == tree.found_broken_under(reports, fault.node, tree.nodes)
+  claim tree.lists_silent(reports, silence, fault)
+}
+
+proof fn faults_agree(
+  tree: SupplyTree,
+  reports: [Report],
+  silence: Silence,
+  problem: Problem,
+  faults: [Fault],
+) {
+  require tree.poses(reports, silence, problem)
+  require every fault in faults { tree.fills(problem, tree.nodes, reports, fault) }
+  claim every fault in faults {
+    fault.found_broken == tree.found_broken_under(reports, fault.node, tree.nodes)
+      and tree.lists_silent(reports, silence, fault)
+  } by {
+    fault_agrees(tree, reports, silence, problem, fault)
   }
 }
 

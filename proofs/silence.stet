@@ -63,42 +63,6 @@ proof fn silence_sums_agree(
   )
 }
 
-spec fn SupplyTree.is_charged(self, problem: Problem, node: Node) -> Bool {
-  node.is_customer and problem.is_silent.get(@position(node.name)) == true
-}
-
-// Whether a fault lists just those of `nodes` that it cuts off and the core charges for.
-spec fn SupplyTree.lists_charged(self, problem: Problem, nodes: [Node], fault: Fault) -> Bool {
-  fault.silent.map(each => each.name)
-      == names_where(nodes, node => @is_charged(problem, node) and @supplies(fault.node, node.name))
-    and every each in fault.silent { each.cost == problem.silence_at(@position(each.name)) }
-}
-
-proof fn silent_list_agrees(
-  tree: SupplyTree,
-  reports: [Report],
-  silence: Silence,
-  problem: Problem,
-  fault: Fault,
-) {
-  require tree.poses(reports, silence, problem), tree.lists_charged(problem, tree.nodes, fault)
-  claim tree.lists_silent(reports, silence, fault)
-}
-
-proof fn silent_lists_agree(
-  tree: SupplyTree,
-  reports: [Report],
-  silence: Silence,
-  problem: Problem,
-  faults: [Fault],
-) {
-  require tree.poses(reports, silence, problem)
-  require every fault in faults { tree.lists_charged(problem, tree.nodes, fault) }
-  claim every fault in faults { tree.lists_silent(reports, silence, fault) } by {
-    silent_list_agrees(tree, reports, silence, problem, fault)
-  }
-}
-
 proof fn listed_by_fault(
   tree: SupplyTree,
   reports: [Report],

@@ -9,77 +9,90 @@ fn SupplyTree.faults_in(
   problem: Problem,
 ) -> List<Fault> {
   proved require @is_grouped(solution), problem.links == @links, @locates(reports, problem.reports)
-  proved require @marks_found_broken(reports, problem.is_found_broken)
   claim never panics
   claim result.map(fault => fault.node) == @marked(solution.is_fault)
-  claim every fault in result {
-    fault.customers == @customers_of(fault.node, @nodes) and @lists_outages(reports, fault)
-  }
+  claim every fault in result { @fills(problem, @nodes, reports, fault) }
 
-  claim every fault in result { @lists_charged(problem, @nodes, fault) }
-  claim every fault in result {
-    fault.found_broken == @found_broken_under(reports, fault.node, @nodes)
-  }
+  var fault_at = @empty_faults(solution.is_fault)
+  @add_nodes(edit fault_at, solution, problem)
+  @add_outages(edit fault_at, solution, reports, problem)
+  fault_at.values()
+}
 
-  proof marked_names_agree(self, solution.is_fault)
+// Puts a fault with nothing in its lists at each position that's marked.
+fn SupplyTree.empty_faults(self, is_fault: [Bool]) -> Map<Size, Fault> {
+  proved require is_fault.size == @nodes.size
+  claim never panics
+  claim @holds_faults(is_fault, result)
+  claim every _, fault in result { fault.is_empty() }
+
+  proof marked_names_agree(self, is_fault)
   var fault_at = Map<Size, Fault>()
   for row, position in @position_of_row {
     invariant fault_at.values().map(fault => fault.node)
-      == names_where(@nodes[..row], node => solution.is_fault.get(@position(node.name)) == true)
+      == names_where(@nodes[..row], node => is_fault.get(@position(node.name)) == true)
     invariant every each, at in @position_of_row {
-      fault_at.has(at) == (each < row and solution.is_fault[at])
+      fault_at.has(at) == (each < row and is_fault[at])
     }
 
     invariant every at, fault in fault_at {
-      @position(fault.node) == at
-        and solution.is_fault.get(at) == true
-        and fault.customers.is_empty()
-        and fault.explains.is_empty()
-        and fault.silent.is_empty()
-        and fault.found_broken.is_empty()
+      @position(fault.node) == at and is_fault.get(at) == true and fault.is_empty()
     }
 
-    if solution.is_fault[position] { fault_at[position] = Fault { node: @nodes[row].name } }
+    if is_fault[position] { fault_at[position] = Fault { node: @nodes[row].name } }
   }
 
+  fault_at
+}
+
+// Lists each customer who's cut off, and each node that was found broken, under its fault.
+fn SupplyTree.add_nodes(
+  self,
+  edit fault_at: Map<Size, Fault>,
+  solution: Solution,
+  problem: Problem,
+) {
+  proved require @is_grouped(solution), problem.links == @links
+  proved require @has_gathered(solution, problem, [], [], fault_at)
+  claim never panics
+  claim @has_gathered(solution, problem, @nodes, [], fault_at)
+
   for row, position in @position_of_row {
-    invariant @holds_faults(solution.is_fault, fault_at)
-    invariant every _, fault in fault_at {
-      fault.customers == @customers_of(fault.node, @nodes[..row]) and fault.explains.is_empty()
-    }
+    invariant @has_gathered(solution, problem, @nodes[..row], [], fault_at)
 
-    invariant every _, fault in fault_at { @lists_charged(problem, @nodes[..row], fault) }
-    invariant every _, fault in fault_at {
-      fault.found_broken == @found_broken_under(reports, fault.node, @nodes[..row])
-    }
-
+    proof cause_is_supplier(self, solution, fault_at, row)
     cause = solution.causes[position] else continue
     name = @nodes[row].name
     edit fault = fault_at[cause]
     if problem.is_found_broken[position] { fault.found_broken.push(name) }
-    if @nodes[row].is_customer {
-      fault.customers.push(name)
-      if problem.is_silent[position] {
-        fault.silent.push(SilentCustomer { name, cost: problem.silence_costs[position] })
-      }
+    if @nodes[row].is_customer { fault.customers.push(name) }
+    if problem.is_silent[position] {
+      fault.silent.push(SilentCustomer { name, cost: problem.silence_costs[position] })
     }
   }
+}
+
+// Cites each outage report under the fault that explains it, if there is one.
+fn SupplyTree.add_outages(
+  self,
+  edit fault_at: Map<Size, Fault>,
+  solution: Solution,
+  reports: [Report],
+  problem: Problem,
+) {
+  proved require @is_grouped(solution), @locates(reports, problem.reports)
+  proved require @has_gathered(solution, problem, @nodes, [], fault_at)
+  claim never panics
+  claim @has_gathered(solution, problem, @nodes, reports, fault_at)
 
   for index, report in problem.reports {
-    invariant @holds_faults(solution.is_fault, fault_at)
-    invariant every _, fault in fault_at { fault.customers == @customers_of(fault.node, @nodes) }
-    invariant every _, fault in fault_at { @lists_charged(problem, @nodes, fault) }
-    invariant every _, fault in fault_at { @lists_outages(reports[..index], fault) }
-    invariant every _, fault in fault_at {
-      fault.found_broken == @found_broken_under(reports, fault.node, @nodes)
-    }
+    invariant @has_gathered(solution, problem, @nodes, reports[..index], fault_at)
 
+    proof cause_is_supplier(self, solution, fault_at, @row_named[reports[index].node])
     if not report.is_working and solution.causes[report.node] is some(cause) {
       fault_at[cause].explains.push(cite(reports, index))
     }
   }
-
-  fault_at.values()
 }
 
 fn SupplyTree.ties_in(self, solution: Solution, reports: [Report], problem: Problem) -> List<Tie> {
