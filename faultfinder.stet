@@ -13,6 +13,8 @@ import ./core/solver { Solution }
 part records/inputs, records/diagnosis, records/errors
 part steps/building, steps/posing, steps/gathering
 part terms
+part proofs/lists
+part proofs/supplies
 part proofs/building
 part proofs/numbering
 part proofs/silence
@@ -21,7 +23,6 @@ part proofs/gathering
 part proofs/alternatives
 part proofs/ties
 part proofs/flat_lists
-part proofs/repairs
 part proofs/working_reports
 
 // Diagnoses from the reports alone, as if every silence cost were 0.

@@ -59,38 +59,6 @@ proof fn flat_lists_agree(
   }
 }
 
-// Of two nodes that supply a third, one supplies the other.
-proof fn suppliers_are_in_line(tree: SupplyTree, one: Str, other: Str, lower: Str) {
-  decreases tree.position(lower)
-  claim if tree.supplies(one, lower) and tree.supplies(other, lower) {
-    tree.supplies(one, other) or tree.supplies(other, one)
-  }
-
-  if parent_of(tree.nodes, lower) is some(parent) {
-    suppliers_are_in_line(tree, one, other, parent)
-  }
-}
-
-proof fn some_names_once(tree: SupplyTree, matches: fn(Node) -> Bool) {
-  claim names_once(tree.nodes, names_where(tree.nodes, matches))
-}
-
-proof fn joined_names_once<T: Exact>(nodes: [Node], groups: [T], names_of: fn(T) -> List<Text>) {
-  require every group in groups { names_once(nodes, names_of(group)) }
-  require every later in 0..groups.size {
-    every earlier in 0..later {
-      every name in names_of(groups[earlier]) { not names_of(groups[later]).has(name) }
-    }
-  }
-
-  decreases groups.size
-  claim names_once(nodes, groups.flat_map(names_of))
-
-  if groups.size > 0 {
-    joined_names_once(nodes, groups[..groups.size - 1], names_of)
-  }
-}
-
 // No fault is beneath another, so no two share a customer.
 proof fn affected_once(tree: SupplyTree, faults: [Fault]) {
   spec names = faults.map(fault => fault.node)

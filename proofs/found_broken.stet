@@ -1,4 +1,5 @@
-// Why a node that was found broken is always cited, and is a fault unless it has to be beneath one.
+// Why a node that was found broken is always cited and repaired, is a fault unless it has to be
+// beneath one, and is never put in question by a tie.
 
 part of faultfinder
 
@@ -40,15 +41,6 @@ proof fn is_beneath_other_fault(tree: SupplyTree, faults: [Text], other: [Text],
   }
 }
 
-proof fn supplier_comes_first(tree: SupplyTree, upper: Str, lower: Str) {
-  decreases tree.position(lower)
-  claim if tree.supplies(upper, lower) {
-    upper == lower or tree.position(upper) < tree.position(lower)
-  }
-
-  if parent_of(tree.nodes, lower) is some(parent) { supplier_comes_first(tree, upper, parent) }
-}
-
 proof fn found_broken_are_blamed(
   tree: SupplyTree,
   reports: [Report],
@@ -77,5 +69,124 @@ proof fn found_broken_are_blamed(
     } by {
       is_beneath_other_fault(tree, faults, other, report.node)
     }
+  }
+}
+
+spec fn Fault.repairs(self) -> [Text] { [@node] + @found_broken.filter(name => name != @node) }
+
+proof fn repairs_of_one_fault(tree: SupplyTree, reports: [Report], fault: Fault) {
+  require has_node(tree.nodes, fault.node)
+  require fault.found_broken == tree.found_broken_under(reports, fault.node, tree.nodes)
+
+  claim names_once(tree.nodes, fault.repairs())
+  claim every name in fault.repairs() { tree.supplies(fault.node, name) }
+  claim every node in tree.nodes {
+    fault.repairs().has(node.name)
+      == (node.name == fault.node
+        or was_found_broken(reports, node.name) and tree.supplies(fault.node, node.name))
+  }
+
+  some_names_once(
+    tree,
+    node => was_found_broken(reports, node.name) and tree.supplies(fault.node, node.name),
+  )
+}
+
+// A node that was found broken is certainly out, so some fault is at it or above it, and lists it.
+proof fn repairs_have_node(tree: SupplyTree, reports: [Report], faults: [Fault], row: Size) {
+  spec names = faults.map(fault => fault.node)
+
+  require tree.allows(reports, names), names_once(tree.nodes, names), row < tree.nodes.size
+  require every fault in faults {
+    fault.found_broken == tree.found_broken_under(reports, fault.node, tree.nodes)
+  }
+
+  spec name = tree.nodes[row].name
+  claim faults.flat_map(fault => fault.repairs()).has(name)
+    == (names.has(name) or was_found_broken(reports, name))
+
+  prove if was_found_broken(reports, name) { tree.is_out(names, name) }
+  prove every fault in faults {
+    fault.repairs().has(name)
+      == (name == fault.node or was_found_broken(reports, name) and tree.supplies(fault.node, name))
+  } by {
+    repairs_of_one_fault(tree, reports, fault)
+  }
+}
+
+// No fault is beneath another, so no two share a repair.
+proof fn repairs_once(tree: SupplyTree, reports: [Report], faults: [Fault]) {
+  spec names = faults.map(fault => fault.node)
+
+  require names_once(tree.nodes, names), every name in names { tree.is_highest(names, name) }
+  require every fault in faults {
+    fault.found_broken == tree.found_broken_under(reports, fault.node, tree.nodes)
+  }
+
+  claim names_once(tree.nodes, faults.flat_map(fault => fault.repairs()))
+
+  prove every fault in faults {
+    names_once(tree.nodes, fault.repairs())
+      and every name in fault.repairs() { tree.supplies(fault.node, name) }
+  } by {
+    repairs_of_one_fault(tree, reports, fault)
+  }
+
+  prove every later in 0..faults.size {
+    every earlier in 0..later {
+      every name in faults[earlier].repairs() { not faults[later].repairs().has(name) }
+    }
+  } by {
+    suppliers_are_in_line(tree, names[earlier], names[later], name)
+  }
+
+  joined_names_once(tree.nodes, faults, fault => fault.repairs())
+}
+
+proof fn repairs_agree(tree: SupplyTree, reports: [Report], diagnosis: Diagnosis) {
+  spec names = diagnosis.faults.map(fault => fault.node)
+  spec repairs = diagnosis.faults.flat_map(fault => fault.repairs())
+
+  require names == names_where(tree.nodes, node => names.has(node.name))
+  require tree.allows(reports, names), every name in names { tree.is_highest(names, name) }
+  require every fault in diagnosis.faults {
+    fault.found_broken == tree.found_broken_under(reports, fault.node, tree.nodes)
+  }
+
+  claim names_once(tree.nodes, repairs)
+  claim every row, node in tree.nodes {
+    repairs.has(node.name) == (names.has(node.name) or was_found_broken(reports, node.name))
+  } by {
+    repairs_have_node(tree, reports, diagnosis.faults, row)
+  }
+
+  repairs_once(tree, reports, diagnosis.faults)
+}
+
+// A tie's faults leave these nodes out. They're already cut off, so they aren't alternatives
+// either.
+proof fn ties_leave_out_found_broken(
+  tree: SupplyTree,
+  reports: [Report],
+  silence: Silence,
+  diagnosis: Diagnosis,
+) {
+  spec faults = diagnosis.faults.map(fault => fault.node)
+  spec alternatives = tree.alternatives_to(reports, silence, faults)
+
+  require tree.allows(reports, faults)
+  require tree.lists_ties(reports, faults, alternatives, diagnosis.ties)
+
+  claim every tie in diagnosis.ties {
+    every name in tie.faults + tie.alternatives { not was_found_broken(reports, name) }
+  }
+
+  prove every name in alternatives { not was_found_broken(reports, name) }
+  prove every tie in diagnosis.ties {
+    every name in tie.faults { not was_found_broken(reports, name) }
+  }
+
+  prove every tie in diagnosis.ties {
+    every name in tie.alternatives { alternatives.has(name) }
   }
 }

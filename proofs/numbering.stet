@@ -51,17 +51,6 @@ proof fn contradictions_agree(
   }
 }
 
-proof fn supplies_passes_on(tree: SupplyTree, upper: Str, middle: Str, lower: Str) {
-  decreases tree.position(lower)
-  claim if tree.supplies(upper, middle) and tree.supplies(middle, lower) {
-    tree.supplies(upper, lower)
-  }
-
-  if parent_of(tree.nodes, lower) is some(parent) {
-    supplies_passes_on(tree, upper, middle, parent)
-  }
-}
-
 proof fn contradiction_allows_nothing(
   tree: SupplyTree,
   reports: [Report],
@@ -117,12 +106,6 @@ proof fn is_out_agrees(
   if parent_of(tree.nodes, name) is some(parent) {
     is_out_agrees(tree, problem, faults, failed, parent)
   }
-}
-
-proof fn same_members_are_permutation(a: [Int], b: [Int]) {
-  require a.all_distinct(each => each), b.all_distinct(each => each)
-  require every number in a { b.has(number) }, every number in b { a.has(number) }
-  claim is_permutation(a, b)
 }
 
 // A sum over the rows is the same as one over the positions.
