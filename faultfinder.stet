@@ -17,6 +17,7 @@ part proofs/lists
 part proofs/supplies
 part proofs/building
 part proofs/numbering
+part proofs/separate_faults
 part proofs/silence
 part proofs/found_broken
 part proofs/gathering
@@ -245,7 +246,7 @@ pub fn SupplyTree.diagnose_with_silence(self, reports: [Report], silence: Silenc
     solution.is_fault,
   )
   proof costs_agree(self, reports, silence, problem, @marked(solution.is_fault), solution.is_fault)
-  proof faults_are_not_nested(self, problem, solution.is_fault)
+  proof faults_are_separate(self, problem, solution.is_fault)
   proof groups_agree(self, problem, solution.is_fault, solution.causes)
 
   // Ties are grouped under their heads, as nodes that are out are under their faults.
@@ -263,15 +264,13 @@ pub fn SupplyTree.diagnose_with_silence(self, reports: [Report], silence: Silenc
   }
 
   proof faults_agree(self, reports, silence, problem, diagnosis.faults)
-  proof silent_are_listed_once(self, reports, silence, diagnosis.faults)
-  proof lists_add_up(self, reports, silence, diagnosis.faults)
+  proof silent_lists_agree(self, reports, silence, diagnosis.faults)
   proof no_outage_is_lost(self, reports, diagnosis)
   proof found_broken_are_cited(self, reports, diagnosis)
   proof found_broken_are_blamed(self, reports, silence, diagnosis.suspects())
   proof repairs_agree(self, reports, diagnosis)
   proof ties_leave_out_found_broken(self, reports, silence, diagnosis)
   proof flat_lists_agree(self, reports, silence, diagnosis)
-  proof flat_lists_have_no_repeats(self, reports, silence, diagnosis)
   diagnosis
 }
 

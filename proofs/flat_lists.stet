@@ -2,19 +2,6 @@
 
 part of faultfinder
 
-proof fn affected_are_cut_off(tree: SupplyTree, faults: [Fault], row: Size) {
-  require every fault in faults { fault.customers == tree.customers_of(fault.node, tree.nodes) }
-  require row < tree.nodes.size
-
-  spec node = tree.nodes[row]
-  claim faults.flat_map(fault => fault.customers).has(node.name)
-    == (node.is_customer and tree.is_out(faults.map(fault => fault.node), node.name))
-
-  prove every fault in faults {
-    fault.customers.has(node.name) == (node.is_customer and tree.supplies(fault.node, node.name))
-  }
-}
-
 proof fn ties_have_the_alternatives(
   tree: SupplyTree,
   reports: [Report],
@@ -27,61 +14,6 @@ proof fn ties_have_the_alternatives(
   claim ties.flat_map(tie => tie.alternatives).has(name) == alternatives.has(name)
 
   prove every tie in ties { not tie.alternatives.has(name) or alternatives.has(name) }
-}
-
-proof fn flat_lists_agree(
-  tree: SupplyTree,
-  reports: [Report],
-  silence: Silence,
-  diagnosis: Diagnosis,
-) {
-  spec faults = diagnosis.faults.map(fault => fault.node)
-  spec alternatives = tree.alternatives_to(reports, silence, faults)
-
-  require every fault in diagnosis.faults {
-    fault.customers == tree.customers_of(fault.node, tree.nodes)
-  }
-
-  require tree.lists_ties(reports, faults, alternatives, diagnosis.ties)
-
-  claim every row, node in tree.nodes {
-    diagnosis.faults.flat_map(fault => fault.customers).has(node.name)
-      == (node.is_customer and tree.is_out(faults, node.name))
-  } by {
-    affected_are_cut_off(tree, diagnosis.faults, row)
-  }
-
-  claim every node in tree.nodes {
-    diagnosis.ties.flat_map(tie => tie.alternatives).has(node.name)
-      == tree.is_alternative(reports, silence, faults, node.name)
-  } by {
-    ties_have_the_alternatives(tree, reports, faults, alternatives, diagnosis.ties, node.name)
-  }
-}
-
-// No fault is beneath another, so no two share a customer.
-proof fn affected_once(tree: SupplyTree, faults: [Fault]) {
-  spec names = faults.map(fault => fault.node)
-
-  require names_once(tree.nodes, names), every name in names { tree.is_highest(names, name) }
-  require every fault in faults { fault.customers == tree.customers_of(fault.node, tree.nodes) }
-
-  claim names_once(tree.nodes, faults.flat_map(fault => fault.customers))
-
-  prove every fault in faults { names_once(tree.nodes, fault.customers) } by {
-    some_names_once(tree, node => node.is_customer and tree.supplies(fault.node, node.name))
-  }
-
-  prove every later in 0..faults.size {
-    every earlier in 0..later {
-      every name in faults[earlier].customers { not faults[later].customers.has(name) }
-    }
-  } by {
-    prove names[earlier] != names[later]
-    suppliers_are_in_line(tree, names[earlier], names[later], name)
-  }
-
-  joined_names_once(tree.nodes, faults, fault => fault.customers)
 }
 
 // Ties that shared an alternative would have the same head, and so the same place in the order.
@@ -141,7 +73,7 @@ proof fn sharing_ties_are_one(
   }
 }
 
-proof fn flat_lists_have_no_repeats(
+proof fn flat_lists_agree(
   tree: SupplyTree,
   reports: [Report],
   silence: Silence,
@@ -149,9 +81,10 @@ proof fn flat_lists_have_no_repeats(
 ) {
   spec faults = diagnosis.faults.map(fault => fault.node)
   spec alternatives = tree.alternatives_to(reports, silence, faults)
+  spec affected = diagnosis.faults.flat_map(fault => fault.customers)
+  spec tied = diagnosis.ties.flat_map(tie => tie.alternatives)
 
-  require faults == names_where(tree.nodes, node => faults.has(node.name))
-  require every fault in faults { tree.is_highest(faults, fault) }
+  require tree.are_separate(faults)
   require every fault in diagnosis.faults {
     fault.customers == tree.customers_of(fault.node, tree.nodes)
   }
@@ -159,10 +92,22 @@ proof fn flat_lists_have_no_repeats(
   require tree.lists_ties(reports, faults, alternatives, diagnosis.ties),
     tree.are_in_order(diagnosis.ties)
 
-  claim names_once(tree.nodes, diagnosis.faults.flat_map(fault => fault.customers))
-  claim names_once(tree.nodes, diagnosis.ties.flat_map(tie => tie.alternatives))
+  claim names_once(tree.nodes, affected) and names_once(tree.nodes, tied)
+  claim every node in tree.nodes {
+    affected.has(node.name) == (node.is_customer and tree.is_out(faults, node.name))
+  }
 
-  some_names_once(tree, node => faults.has(node.name))
-  affected_once(tree, diagnosis.faults)
+  claim every node in tree.nodes {
+    tied.has(node.name) == tree.is_alternative(reports, silence, faults, node.name)
+  } by {
+    ties_have_the_alternatives(tree, reports, faults, alternatives, diagnosis.ties, node.name)
+  }
+
+  cut_off_are_listed_once(
+    tree,
+    diagnosis.faults,
+    fault => fault.customers,
+    node => node.is_customer,
+  )
   alternatives_once(tree, reports, faults, alternatives, diagnosis.ties)
 }

@@ -114,41 +114,11 @@ proof fn repairs_have_node(tree: SupplyTree, reports: [Report], faults: [Fault],
   }
 }
 
-// No fault is beneath another, so no two share a repair.
-proof fn repairs_once(tree: SupplyTree, reports: [Report], faults: [Fault]) {
-  spec names = faults.map(fault => fault.node)
-
-  require names_once(tree.nodes, names), every name in names { tree.is_highest(names, name) }
-  require every fault in faults {
-    fault.found_broken == tree.found_broken_under(reports, fault.node, tree.nodes)
-  }
-
-  claim names_once(tree.nodes, faults.flat_map(fault => fault.repairs()))
-
-  prove every fault in faults {
-    names_once(tree.nodes, fault.repairs())
-      and every name in fault.repairs() { tree.supplies(fault.node, name) }
-  } by {
-    repairs_of_one_fault(tree, reports, fault)
-  }
-
-  prove every later in 0..faults.size {
-    every earlier in 0..later {
-      every name in faults[earlier].repairs() { not faults[later].repairs().has(name) }
-    }
-  } by {
-    suppliers_are_in_line(tree, names[earlier], names[later], name)
-  }
-
-  joined_names_once(tree.nodes, faults, fault => fault.repairs())
-}
-
 proof fn repairs_agree(tree: SupplyTree, reports: [Report], diagnosis: Diagnosis) {
   spec names = diagnosis.faults.map(fault => fault.node)
   spec repairs = diagnosis.faults.flat_map(fault => fault.repairs())
 
-  require names == names_where(tree.nodes, node => names.has(node.name))
-  require tree.allows(reports, names), every name in names { tree.is_highest(names, name) }
+  require tree.allows(reports, names), tree.are_separate(names)
   require every fault in diagnosis.faults {
     fault.found_broken == tree.found_broken_under(reports, fault.node, tree.nodes)
   }
@@ -160,7 +130,14 @@ proof fn repairs_agree(tree: SupplyTree, reports: [Report], diagnosis: Diagnosis
     repairs_have_node(tree, reports, diagnosis.faults, row)
   }
 
-  repairs_once(tree, reports, diagnosis.faults)
+  prove every fault in diagnosis.faults {
+    names_once(tree.nodes, fault.repairs())
+      and every name in fault.repairs() { tree.supplies(fault.node, name) }
+  } by {
+    repairs_of_one_fault(tree, reports, fault)
+  }
+
+  separate_faults_share_no_name(tree, diagnosis.faults, fault => fault.repairs())
 }
 
 // A tie's faults leave these nodes out. They're already cut off, so they aren't alternatives

@@ -130,7 +130,7 @@ proof fn groups_agree(tree: SupplyTree, problem: Problem, is_marked: [Bool], top
   }
 }
 
-proof fn faults_are_not_nested(tree: SupplyTree, problem: Problem, is_fault: [Bool]) {
+proof fn faults_are_separate(tree: SupplyTree, problem: Problem, is_fault: [Bool]) {
   require problem.links == tree.links, is_fault.size == tree.nodes.size
   require every upper in 0..is_fault.size {
     every lower in 0..is_fault.size {
@@ -138,9 +138,10 @@ proof fn faults_are_not_nested(tree: SupplyTree, problem: Problem, is_fault: [Bo
     }
   }
 
-  claim every fault in tree.marked(is_fault) { tree.is_highest(tree.marked(is_fault), fault) }
+  claim tree.are_separate(tree.marked(is_fault))
 
   faults = tree.marked(is_fault)
+  some_names_once(tree, node => is_fault.get(tree.position(node.name)) == true)
   prove every upper in faults {
     every lower in faults { upper == lower or not tree.supplies(upper, lower) }
   } by {

@@ -1,6 +1,11 @@
-// General facts about lists, and about the same name never being in one twice.
+// General facts about lists, most of them lists of names.
 
 part of faultfinder
+
+proof fn names_where_has(tree: SupplyTree, matches: fn(Node) -> Bool, row: Size) {
+  require row < tree.nodes.size
+  claim names_where(tree.nodes, matches).has(tree.nodes[row].name) == matches(tree.nodes[row])
+}
 
 proof fn some_names_once(tree: SupplyTree, matches: fn(Node) -> Bool) {
   claim names_once(tree.nodes, names_where(tree.nodes, matches))

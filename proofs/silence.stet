@@ -63,82 +63,6 @@ proof fn silence_sums_agree(
   )
 }
 
-proof fn listed_by_fault(
-  tree: SupplyTree,
-  reports: [Report],
-  silence: Silence,
-  fault: Fault,
-  row: Size,
-) {
-  require tree.lists_silent(reports, silence, fault), row < tree.nodes.size
-
-  spec node = tree.nodes[row]
-  claim fault.silent.map(each => each.name).has(node.name)
-    == (is_silent(reports, node) and tree.supplies(fault.node, node.name))
-}
-
-proof fn listed_are_cut_off(
-  tree: SupplyTree,
-  reports: [Report],
-  silence: Silence,
-  faults: [Fault],
-  row: Size,
-) {
-  require every fault in faults { tree.lists_silent(reports, silence, fault) }
-  require row < tree.nodes.size
-
-  spec node = tree.nodes[row]
-  claim faults.flat_map(fault => fault.silent.map(each => each.name)).has(node.name)
-    == (is_silent(reports, node) and tree.is_out(faults.map(fault => fault.node), node.name))
-
-  prove every fault in faults {
-    fault.silent.map(each => each.name).has(node.name)
-      == (is_silent(reports, node) and tree.supplies(fault.node, node.name))
-  } by {
-    listed_by_fault(tree, reports, silence, fault, row)
-  }
-}
-
-// No fault is beneath another, so no two share a silent customer.
-proof fn silent_are_listed_once(
-  tree: SupplyTree,
-  reports: [Report],
-  silence: Silence,
-  faults: [Fault],
-) {
-  spec names = faults.map(fault => fault.node)
-  spec listed = faults.flat_map(fault => fault.silent.map(each => each.name))
-
-  require names == names_where(tree.nodes, node => names.has(node.name))
-  require every name in names { tree.is_highest(names, name) }
-  require every fault in faults { tree.lists_silent(reports, silence, fault) }
-
-  claim names_once(tree.nodes, listed)
-  claim every row, node in tree.nodes {
-    listed.has(node.name) == (is_silent(reports, node) and tree.is_out(names, node.name))
-  } by {
-    listed_are_cut_off(tree, reports, silence, faults, row)
-  }
-
-  some_names_once(tree, node => names.has(node.name))
-  prove every fault in faults { names_once(tree.nodes, fault.silent.map(each => each.name)) } by {
-    some_names_once(tree, node => is_silent(reports, node) and tree.supplies(fault.node, node.name))
-  }
-
-  prove every later in 0..faults.size {
-    every earlier in 0..later {
-      every name in faults[earlier].silent.map(each => each.name) {
-        not faults[later].silent.map(each => each.name).has(name)
-      }
-    }
-  } by {
-    prove names[earlier] != names[later]
-    suppliers_are_in_line(tree, names[earlier], names[later], name)
-  }
-
-  joined_names_once(tree.nodes, faults, fault => fault.silent.map(each => each.name))
-}
-
 proof fn one_list_adds_up(tree: SupplyTree, reports: [Report], silence: Silence, fault: Fault) {
   require tree.lists_silent(reports, silence, fault)
   claim fault.silent.sum(each => each.cost) == tree.cost_of_silence(reports, silence, [fault.node])
@@ -184,7 +108,7 @@ proof fn first_lists_add_up(
 ) {
   spec names = faults.map(fault => fault.node)
 
-  require names_once(tree.nodes, names), every name in names { tree.is_highest(names, name) }
+  require tree.are_separate(names)
   require every fault in faults { tree.lists_silent(reports, silence, fault) }
   require 0 <= end <= faults.size
   decreases end
@@ -199,15 +123,33 @@ proof fn first_lists_add_up(
   }
 }
 
-proof fn lists_add_up(tree: SupplyTree, reports: [Report], silence: Silence, faults: [Fault]) {
+// The silent customers who are cut off are listed once each, and their costs are all that's
+// charged.
+proof fn silent_lists_agree(
+  tree: SupplyTree,
+  reports: [Report],
+  silence: Silence,
+  faults: [Fault],
+) {
   spec names = faults.map(fault => fault.node)
+  spec listed = faults.flat_map(fault => fault.silent.map(each => each.name))
 
-  require names == names_where(tree.nodes, node => names.has(node.name))
-  require every name in names { tree.is_highest(names, name) }
+  require tree.are_separate(names)
   require every fault in faults { tree.lists_silent(reports, silence, fault) }
+
+  claim names_once(tree.nodes, listed)
+  claim every node in tree.nodes {
+    listed.has(node.name) == (is_silent(reports, node) and tree.is_out(names, node.name))
+  }
 
   claim faults.sum(fault => fault.silent.sum(each => each.cost))
     == tree.cost_of_silence(reports, silence, names)
 
+  cut_off_are_listed_once(
+    tree,
+    faults,
+    fault => fault.silent.map(each => each.name),
+    node => is_silent(reports, node),
+  )
   first_lists_add_up(tree, reports, silence, faults, faults.size)
 }
