@@ -23,6 +23,7 @@ part proofs/found_broken
 part proofs/gathering
 part proofs/alternatives
 part proofs/ties
+part proofs/solution
 part proofs/flat_lists
 part proofs/working_reports
 
@@ -219,40 +220,10 @@ pub fn SupplyTree.diagnose_with_silence(self, reports: [Report], silence: Silenc
     names_once(@nodes, result.affected()) and names_once(@nodes, result.alternatives())
   }
 
-  silence_costs = @price_silence(silence)
-  evidence = @locate(reports)
-  is_silent = @mark_silent(reports, evidence)
-  is_found_broken = @mark_found_broken(reports, evidence)
-  problem = Problem { links: @links, reports: evidence, silence_costs, is_silent, is_found_broken }
-  proof contradictions_agree(self, reports, silence, problem)
-  certain = Certainties.of(problem)
-  conflicts = certainty.conflicts(problem, certain)
-  if not conflicts.is_empty() {
-    proof contradiction_allows_nothing(self, reports, conflicts[0].outage, conflicts[0].working)
-    fail :contradictory(conflicts.map(pair => Contradiction {
-      outage: cite(reports, pair.outage),
-      working: cite(reports, pair.working),
-    }))
-  }
-
+  problem = @pose(reports, silence)
+  certain = @certainties(reports, problem)
   solution = solver.solve(problem, certain)
-  proof marked_names_agree(self, solution.is_fault)
-  proof cheapest_by_names(
-    self,
-    reports,
-    silence,
-    problem,
-    @marked(solution.is_fault),
-    solution.is_fault,
-  )
-  proof costs_agree(self, reports, silence, problem, @marked(solution.is_fault), solution.is_fault)
-  proof faults_are_separate(self, problem, solution.is_fault)
-  proof groups_agree(self, problem, solution.is_fault, solution.causes)
-
-  // Ties are grouped under their heads, as nodes that are out are under their faults.
-  proof groups_agree(self, problem, solution.is_alternative, solution.tie_heads)
-  proof alternatives_agree(self, reports, silence, problem, solution)
-  proof others_agree(self, reports, silence, problem, solution)
+  proof solution_agrees(self, reports, silence, problem, solution)
   diagnosis = Diagnosis {
     cost: solution.cost,
     cost_of_faults: solution.cost_of_faults,
@@ -266,10 +237,7 @@ pub fn SupplyTree.diagnose_with_silence(self, reports: [Report], silence: Silenc
   proof faults_agree(self, reports, silence, problem, diagnosis.faults)
   proof silent_lists_agree(self, reports, silence, diagnosis.faults)
   proof no_outage_is_lost(self, reports, diagnosis)
-  proof found_broken_are_cited(self, reports, diagnosis)
-  proof found_broken_are_blamed(self, reports, silence, diagnosis.suspects())
-  proof repairs_agree(self, reports, diagnosis)
-  proof ties_leave_out_found_broken(self, reports, silence, diagnosis)
+  proof found_broken_agree(self, reports, silence, diagnosis)
   proof flat_lists_agree(self, reports, silence, diagnosis)
   diagnosis
 }

@@ -19,10 +19,10 @@ pub fn Evidence.is_certainly_out(self) -> Bool { not @is_working and @doubt_cost
 // Every node comes after its parent, so a loop over the links passes down the tree.
 pub data Problem {
   links: [Link],
-  reports: [Evidence],
-  silence_costs: [Cost],  // What each node would cost to cut off, if it were a silent customer.
-  is_silent: [Bool],
-  is_found_broken: [Bool],
+  reports: List<Evidence>,
+  silence_costs: List<Cost>,  // What each node would cost to cut off, if it were a silent customer.
+  is_silent: List<Bool>,
+  is_found_broken: List<Bool>,
 }
   where is_ordered(links)
     and reports.all(report => report.node < links.size)
@@ -102,6 +102,15 @@ pub spec fn Problem.is_cut_off(self, failed: [Bool], node: Int) -> Bool {
 // Whether a node is marked, and none above it is.
 pub spec fn Problem.is_top_mark(self, is_marked: [Bool], node: Int) -> Bool {
   is_marked.get(node) == true and not @is_cut_off(is_marked, node)
+}
+
+// Whether no marked node is beneath another.
+pub spec fn Problem.are_separate(self, is_marked: [Bool]) -> Bool {
+  is_marked.size == @links.size and every upper in 0..is_marked.size {
+    every lower in 0..is_marked.size {
+      if is_marked[upper] and is_marked[lower] and @supplies(upper, lower) { upper == lower }
+    }
+  }
 }
 
 // Whether `tops` gives, for each node, the highest marked node at it or above it.

@@ -38,13 +38,7 @@ pub fn solve(problem: Problem, certain: Certainties) -> Solution {
   claim result.cost_of_silence == problem.cost_of_silence(result.is_fault)
 
   // No fault is beneath another.
-  claim every upper in 0..problem.links.size {
-    every lower in 0..problem.links.size {
-      if result.is_fault[upper] and result.is_fault[lower] and problem.supplies(upper, lower) {
-        upper == lower
-      }
-    }
-  }
+  claim problem.are_separate(result.is_fault)
 
   // A node's cause is the fault at it or above it, so just the nodes that are out have one.
   claim problem.groups_by_top(result.is_fault, result.causes)

@@ -10,23 +10,6 @@ spec fn SupplyTree.marks_found_broken(self, reports: [Report], is_marked: [Bool]
   }
 }
 
-// The report is a certain outage, so there's a fault at its node or above it.
-proof fn found_broken_are_cited(tree: SupplyTree, reports: [Report], diagnosis: Diagnosis) {
-  spec faults = diagnosis.faults.map(fault => fault.node)
-
-  require tree.allows(reports, faults)
-  require cites_just(diagnosis.doubted, reports, report => tree.overrules(faults, report))
-  require every fault in diagnosis.faults { tree.lists_outages(reports, fault) }
-
-  claim every index, report in reports {
-    if report.is_found_broken {
-      not cites(diagnosis.doubted, index) and any fault in diagnosis.faults {
-        tree.supplies(fault.node, report.node) and cites(fault.explains, index)
-      }
-    }
-  }
-}
-
 // A node that's out but isn't a fault is beneath one, which `other` cuts off too.
 proof fn is_beneath_other_fault(tree: SupplyTree, faults: [Text], other: [Text], name: Text) {
   require every fault in faults { tree.is_out(other, fault) }
@@ -166,4 +149,56 @@ proof fn ties_leave_out_found_broken(
   prove every tie in diagnosis.ties {
     every name in tie.alternatives { alternatives.has(name) }
   }
+}
+
+// Each such report is a certain outage, so there's a fault at its node or above it.
+proof fn found_broken_agree(
+  tree: SupplyTree,
+  reports: [Report],
+  silence: Silence,
+  diagnosis: Diagnosis,
+) {
+  spec faults = diagnosis.faults.map(fault => fault.node)
+  spec alternatives = tree.alternatives_to(reports, silence, faults)
+  spec repairs = diagnosis.faults.flat_map(fault => fault.repairs())
+
+  require tree.allows(reports, faults), tree.are_separate(faults)
+  require cites_just(diagnosis.doubted, reports, report => tree.overrules(faults, report))
+  require tree.lists_ties(reports, faults, alternatives, diagnosis.ties)
+  require every fault in diagnosis.faults {
+    tree.lists_outages(reports, fault)
+      and fault.found_broken == tree.found_broken_under(reports, fault.node, tree.nodes)
+  }
+
+  require every other: List<Text> {
+    if tree.is_cheapest(reports, silence, other) {
+      tree.differs_only_in_ties(faults, alternatives, other)
+    }
+  }
+
+  claim every index, report in reports {
+    if report.is_found_broken {
+      not cites(diagnosis.doubted, index) and any fault in diagnosis.faults {
+        tree.supplies(fault.node, report.node) and cites(fault.explains, index)
+      }
+    }
+  }
+
+  claim every other: List<Text> {
+    if tree.is_cheapest(reports, silence, other) {
+      tree.blames_found_broken(reports, faults, other)
+    }
+  }
+
+  claim names_once(tree.nodes, repairs) and every node in tree.nodes {
+    repairs.has(node.name) == (faults.has(node.name) or was_found_broken(reports, node.name))
+  }
+
+  claim every tie in diagnosis.ties {
+    every name in tie.faults + tie.alternatives { not was_found_broken(reports, name) }
+  }
+
+  found_broken_are_blamed(tree, reports, silence, faults)
+  repairs_agree(tree, reports, diagnosis)
+  ties_leave_out_found_broken(tree, reports, silence, diagnosis)
 }

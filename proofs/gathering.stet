@@ -107,10 +107,29 @@ proof fn highest_agrees(
   }
 }
 
+// Whatever is at or beneath a marked node is in a group.
+proof fn out_has_top(problem: Problem, is_marked: [Bool], tops: [Size?], node: Int) {
+  require problem.groups_by_top(is_marked, tops), 0 <= node < tops.size
+  decreases node
+  claim if problem.is_out(is_marked, node) { tops[node] is not none }
+
+  prove if problem.is_top_mark(is_marked, node) {
+    problem.supplies(node, node) and tops[node] == node
+  }
+
+  if problem.parent(node) is some(parent) {
+    out_has_top(problem, is_marked, tops, parent)
+    if tops[parent] is some(top) { prove problem.supplies(top, node) and tops[node] == top }
+  }
+}
+
 proof fn groups_agree(tree: SupplyTree, problem: Problem, is_marked: [Bool], tops: [Size?]) {
   require problem.links == tree.links, is_marked.size == tree.nodes.size
   require problem.groups_by_top(is_marked, tops)
   claim tree.groups(tree.marked(is_marked), tops)
+  claim every position, has_mark in is_marked { not has_mark or tops[position] is not none } by {
+    out_has_top(problem, is_marked, tops, position)
+  }
 
   names = tree.marked(is_marked)
   prove every row, node in tree.nodes {
@@ -131,13 +150,7 @@ proof fn groups_agree(tree: SupplyTree, problem: Problem, is_marked: [Bool], top
 }
 
 proof fn faults_are_separate(tree: SupplyTree, problem: Problem, is_fault: [Bool]) {
-  require problem.links == tree.links, is_fault.size == tree.nodes.size
-  require every upper in 0..is_fault.size {
-    every lower in 0..is_fault.size {
-      if is_fault[upper] and is_fault[lower] and problem.supplies(upper, lower) { upper == lower }
-    }
-  }
-
+  require problem.links == tree.links, problem.are_separate(is_fault)
   claim tree.are_separate(tree.marked(is_fault))
 
   faults = tree.marked(is_fault)

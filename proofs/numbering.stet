@@ -35,13 +35,8 @@ proof fn supplies_agrees(tree: SupplyTree, problem: Problem, upper: Str, lower: 
   if parent_of(tree.nodes, lower) is some(parent) { supplies_agrees(tree, problem, upper, parent) }
 }
 
-proof fn contradictions_agree(
-  tree: SupplyTree,
-  reports: [Report],
-  silence: Silence,
-  problem: Problem,
-) {
-  require tree.poses(reports, silence, problem)
+proof fn contradictions_agree(tree: SupplyTree, reports: [Report], problem: Problem) {
+  require problem.links == tree.links, tree.locates(reports, problem.reports)
   claim every outage in 0..reports.size {
     every working in 0..reports.size {
       tree.contradict(reports[outage], reports[working]) == problem.contradict(outage, working)

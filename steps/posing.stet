@@ -2,6 +2,58 @@
 
 part of faultfinder
 
+fn SupplyTree.pose(self, reports: [Report], silence: Silence) -> Problem
+    fails SilenceError | ReportError {
+  claim never panics
+  claim if succeeds { @poses(reports, silence, result) }
+  claim (fails SilenceError(_)) == not @accepts(silence.exceptions)
+  claim if fails SilenceError(error) { @is_first_wrong(silence.exceptions, error) }
+  claim if fails ReportError(error) {
+    error is :unknown_node(report) and @is_first_unknown(reports, report)
+  }
+
+  // This comes first, so that a bad exception is named before a bad report.
+  silence_costs = @price_silence(silence)
+  evidence = @locate(reports)
+  is_silent = @mark_silent(reports, evidence)
+  is_found_broken = @mark_found_broken(reports, evidence)
+  Problem { links: @links, reports: evidence, silence_costs, is_silent, is_found_broken }
+}
+
+// Returns what the certain reports force on each node, unless they contradict each other.
+fn SupplyTree.certainties(self, reports: [Report], problem: Problem) -> Certainties
+    fails ReportError {
+  proved require problem.links == @links, @locates(reports, problem.reports)
+  claim never panics
+  claim if succeeds { result.describes(problem) and problem.is_consistent() }
+  claim if succeeds {
+    every report in reports {
+      every other in reports { not @contradict(report, other) }
+    }
+  }
+
+  claim if fails ReportError(error) {
+    error is :contradictory(pairs) and pairs.size > 0 and @lists_contradictions(reports, pairs)
+  }
+
+  claim if fails {
+    every faults: List<Text> { not @allows(reports, faults) }
+  }
+
+  proof contradictions_agree(self, reports, problem)
+  certain = Certainties.of(problem)
+  conflicts = certainty.conflicts(problem, certain)
+  if not conflicts.is_empty() {
+    proof contradiction_allows_nothing(self, reports, conflicts[0].outage, conflicts[0].working)
+    fail :contradictory(conflicts.map(pair => Contradiction {
+      outage: cite(reports, pair.outage),
+      working: cite(reports, pair.working),
+    }))
+  }
+
+  certain
+}
+
 fn SupplyTree.locate(self, reports: [Report]) -> List<Evidence> fails ReportError {
   claim if succeeds { @locates(reports, result) }
   claim if fails ReportError(error) {
