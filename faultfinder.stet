@@ -1,7 +1,8 @@
 // Infers which nodes of a supply tree have failed, from reports of what is and isn't working.
 //
 // This file has the calls that diagnose, and what's proved of them. The public records are in
-// records/, and the steps from the caller's names to core/ and back are in steps/.
+// records/, and the steps from the caller's names to core/ and back are in steps/. The
+// claims are written in the terms of terms.stet, and the lemmas that prove them are in proofs/.
 
 pub module
 
@@ -13,19 +14,10 @@ import ./core/solver { Solution }
 part records/inputs, records/diagnosis, records/errors
 part steps/building, steps/posing, steps/gathering
 part terms
-part proofs/lists
-part proofs/supplies
-part proofs/building
-part proofs/numbering
-part proofs/separate_faults
-part proofs/silence
-part proofs/found_broken
-part proofs/gathering
-part proofs/alternatives
-part proofs/ties
-part proofs/solution
-part proofs/flat_lists
-part proofs/working_reports
+part proofs/lists, proofs/supplies, proofs/separate_faults
+part proofs/building, proofs/numbering, proofs/solution, proofs/alternatives
+part proofs/gathering, proofs/ties, proofs/flat_lists
+part proofs/silence, proofs/found_broken, proofs/working_reports
 
 // Diagnoses from the reports alone, as if every silence cost were 0.
 pub fn SupplyTree.diagnose(self, reports: [Report]) -> Diagnosis fails ReportError {
@@ -49,11 +41,12 @@ pub fn SupplyTree.diagnose(self, reports: [Report]) -> Diagnosis fails ReportErr
 
 // Returns the cheapest explanation that overrules no certain report. Of several that cost the same,
 // it's the one that cuts off the least.
-// The terms that the claims use are in terms.stet.
 pub fn SupplyTree.diagnose_with_silence(self, reports: [Report], silence: Silence) -> Diagnosis
     fails SilenceError | ReportError {
   claim terminates
   claim never panics
+
+  // --- Refusals ---
 
   // The exceptions are checked first, and the first that's unknown or repeated is named.
   claim (fails SilenceError(_)) == not @accepts(silence.exceptions)
@@ -81,6 +74,8 @@ pub fn SupplyTree.diagnose_with_silence(self, reports: [Report], silence: Silenc
     error is :unknown_node(_) or every faults: List<Text> { not @allows(reports, faults) }
   }
 
+  // --- The cheapest explanation ---
+
   // No certain report is overruled, and no explanation that honors them costs less.
   claim if succeeds {
     @is_cheapest(reports, silence, result.suspects())
@@ -96,6 +91,8 @@ pub fn SupplyTree.diagnose_with_silence(self, reports: [Report], silence: Silenc
       and result.cost == result.cost_of_faults + result.cost_of_doubts + result.cost_of_silence
   }
 
+  // --- Faults and reports ---
+
   // The faults are nodes of the tree, once each and in order, and none is beneath another.
   claim if succeeds {
     result.suspects() == names_where(@nodes, node => result.suspects().has(node.name))
@@ -108,6 +105,22 @@ pub fn SupplyTree.diagnose_with_silence(self, reports: [Report], silence: Silenc
       fault.customers == @customers_of(fault.node, @nodes) and @lists_outages(reports, fault)
     }
   }
+
+  // Just the overruled reports are doubted.
+  claim if succeeds {
+    cites_just(result.doubted, reports, report => @overrules(result.suspects(), report))
+  }
+
+  // No call is lost. Each outage report is either explained or doubted, and never both.
+  claim if succeeds {
+    every index, report in reports {
+      report.is_working
+        or cites(result.doubted, index)
+          != any fault in result.faults { cites(fault.explains, index) }
+    }
+  }
+
+  // --- Silence ---
 
   // Each fault lists just its own silent customers, with their costs.
   claim if succeeds {
@@ -127,19 +140,7 @@ pub fn SupplyTree.diagnose_with_silence(self, reports: [Report], silence: Silenc
     result.cost_of_silence == result.faults.sum(fault => fault.silent.sum(each => each.cost))
   }
 
-  // Just the overruled reports are doubted.
-  claim if succeeds {
-    cites_just(result.doubted, reports, report => @overrules(result.suspects(), report))
-  }
-
-  // No call is lost. Each outage report is either explained or doubted, and never both.
-  claim if succeeds {
-    every index, report in reports {
-      report.is_working
-        or cites(result.doubted, index)
-          != any fault in result.faults { cites(fault.explains, index) }
-    }
-  }
+  // --- Nodes that were found broken ---
 
   // A report that a node was found broken is never doubted, and a fault at or above it cites it.
   claim if succeeds {
@@ -148,6 +149,16 @@ pub fn SupplyTree.diagnose_with_silence(self, reports: [Report], silence: Silenc
         not cites(result.doubted, index) and any fault in result.faults {
           @supplies(fault.node, report.node) and cites(fault.explains, index)
         }
+      }
+    }
+  }
+
+  // A node that was found broken isn't a suspect only if every cheapest explanation has a fault
+  // above it.
+  claim if succeeds {
+    every other: List<Text> {
+      if @is_cheapest(reports, silence, other) {
+        @blames_found_broken(reports, result.suspects(), other)
       }
     }
   }
@@ -167,15 +178,14 @@ pub fn SupplyTree.diagnose_with_silence(self, reports: [Report], silence: Silenc
     }
   }
 
-  // A node that was found broken isn't a suspect only if every cheapest explanation has a fault
-  // above it.
+  // No tie puts in question a node that was found broken.
   claim if succeeds {
-    every other: List<Text> {
-      if @is_cheapest(reports, silence, other) {
-        @blames_found_broken(reports, result.suspects(), other)
-      }
+    every tie in result.ties {
+      every name in tie.faults + tie.alternatives { not was_found_broken(reports, name) }
     }
   }
+
+  // --- Ties ---
 
   // The ties hold just the nodes that it would be as cheap to blame, branch by branch.
   claim if succeeds {
@@ -185,13 +195,6 @@ pub fn SupplyTree.diagnose_with_silence(self, reports: [Report], silence: Silenc
       @alternatives_to(reports, silence, result.suspects()),
       result.ties,
     ) and @are_in_order(result.ties)
-  }
-
-  // No tie puts in question a node that was found broken.
-  claim if succeeds {
-    every tie in result.ties {
-      every name in tie.faults + tie.alternatives { not was_found_broken(reports, name) }
-    }
   }
 
   // Any other cheapest explanation cuts off at least as much, and its highest faults are all
@@ -204,6 +207,8 @@ pub fn SupplyTree.diagnose_with_silence(self, reports: [Report], silence: Silenc
       }
     }
   }
+
+  // --- The flat lists ---
 
   // Of the tree's nodes, the flat lists have just the cut-off customers and the alternatives.
   claim if succeeds {
@@ -219,6 +224,8 @@ pub fn SupplyTree.diagnose_with_silence(self, reports: [Report], silence: Silenc
   claim if succeeds {
     names_once(@nodes, result.affected()) and names_once(@nodes, result.alternatives())
   }
+
+  // --- The steps ---
 
   problem = @pose(reports, silence)
   certain = @certainties(reports, problem)

@@ -151,7 +151,8 @@ proof fn ties_leave_out_found_broken(
   }
 }
 
-// Each such report is a certain outage, so there's a fault at its node or above it.
+// All of this holds since a node that was found broken is certainly out, so a fault is at or above
+// it.
 proof fn found_broken_agree(
   tree: SupplyTree,
   reports: [Report],

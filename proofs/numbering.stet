@@ -19,6 +19,7 @@ spec fn SupplyTree.locates(self, reports: [Report], evidence: [Evidence]) -> Boo
   }
 }
 
+// Whether `problem` says of positions just what the caller said of names.
 spec fn SupplyTree.poses(self, reports: [Report], silence: Silence, problem: Problem) -> Bool {
   problem.links == @links
     and @locates(reports, problem.reports)

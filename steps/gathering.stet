@@ -2,6 +2,7 @@
 
 part of faultfinder
 
+// `fault_at` keeps each fault under its position, which is how the solution names a node's cause.
 fn SupplyTree.faults_in(
   self,
   solution: Solution,
@@ -95,6 +96,7 @@ fn SupplyTree.add_outages(
   }
 }
 
+// `tie_at` keeps each tie under the position of its head, which is its highest alternative.
 fn SupplyTree.ties_in(self, solution: Solution, reports: [Report], problem: Problem) -> List<Tie> {
   proved require @is_grouped(solution), @marks_found_broken(reports, problem.is_found_broken)
   claim never panics
