@@ -1,8 +1,8 @@
 // Infers which nodes of a supply tree have failed, from reports of what is and isn't working.
 //
 // This file has the calls that diagnose, and what's proved of them. The public records are in
-// records/, and the steps from the caller's names to core/ and back are in steps/. The
-// claims are written in the terms of terms.stet, and the lemmas that prove them are in proofs/.
+// records/, and the steps from the caller's names to core/ and back are in steps/. The claims
+// are written in the terms of terms.stet, and the lemmas that prove them are in proofs/.
 
 pub module
 

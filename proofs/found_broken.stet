@@ -142,9 +142,6 @@ proof fn ties_leave_out_found_broken(
   }
 
   prove every name in alternatives { not was_found_broken(reports, name) }
-  prove every tie in diagnosis.ties {
-    every name in tie.faults { not was_found_broken(reports, name) }
-  }
 
   prove every tie in diagnosis.ties {
     every name in tie.alternatives { alternatives.has(name) }

@@ -113,10 +113,6 @@ proof fn out_has_top(problem: Problem, is_marked: [Bool], tops: [Size?], node: I
   decreases node
   claim if problem.is_out(is_marked, node) { tops[node] is not none }
 
-  prove if problem.is_top_mark(is_marked, node) {
-    problem.supplies(node, node) and tops[node] == node
-  }
-
   if problem.parent(node) is some(parent) {
     out_has_top(problem, is_marked, tops, parent)
     if tops[parent] is some(top) { prove problem.supplies(top, node) and tops[node] == top }
@@ -154,7 +150,6 @@ proof fn faults_are_separate(tree: SupplyTree, problem: Problem, is_fault: [Bool
   claim tree.are_separate(tree.marked(is_fault))
 
   faults = tree.marked(is_fault)
-  some_names_once(tree, node => is_fault.get(tree.position(node.name)) == true)
   prove every upper in faults {
     every lower in faults { upper == lower or not tree.supplies(upper, lower) }
   } by {

@@ -29,7 +29,6 @@ proof fn separate_faults_share_no_name(
       every name in names_of(faults[earlier]) { not names_of(faults[later]).has(name) }
     }
   } by {
-    prove names[earlier] != names[later]
     suppliers_are_in_line(tree, names[earlier], names[later], name)
   }
 

@@ -37,7 +37,6 @@ proof fn solution_agrees(
     }
   }
 
-  marked_names_agree(tree, solution.is_fault)
   cheapest_by_names(tree, reports, silence, problem, faults, solution.is_fault)
   costs_agree(tree, reports, silence, problem, faults, solution.is_fault)
   faults_are_separate(tree, problem, solution.is_fault)
