@@ -36,6 +36,8 @@ pub fn Problem.cost_to_blame(self, node: Size) -> Cost {
 }
 
 pub fn Problem.cost_to_cut_off(self, node: Size) -> Cost {
+  require node < @links.size  // This spares the solver's loops two guards.
+
   if @is_silent[node] { @silence_costs[node] } else { 0 }
 }
 

@@ -2,7 +2,8 @@
 
 part of faultfinder
 
-fn SupplyTree.pose(self, reports: [Report], silence: Silence) -> Problem
+// Without `inline`, a diagnosis of a large tree takes about 2% more instructions.
+inline fn SupplyTree.pose(self, reports: [Report], silence: Silence) -> Problem
     fails SilenceError | ReportError {
   claim never panics
   claim if succeeds { @poses(reports, silence, result) }
