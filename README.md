@@ -83,14 +83,14 @@ still broken, even those beneath it.
 | Field | What it holds |
 |-|-|
 | `cost` | The total of `cost_of_faults`, `cost_of_doubts` and `cost_of_silence`. |
-| `faults` | Each suspected `node`, the `customers` that it cuts off, those of them who are `silent`, the outage reports that it `explains`, and the nodes at or beneath it that were `found_broken`. |
+| `faults` | Each suspected `node`, the `customers` that it cuts off, the `name` and `cost` of those who are `silent`, the outage reports that it `explains`, and the nodes at or beneath it that were `found_broken`. |
 | `doubted` | The outage reports that no fault explains, and the working reports at or beneath a fault. |
 | `ties` | Each branch that the reports can't settle, with its `alternatives`, the suspected `faults` that they put in question, and the customers who aren't cut off but are `maybe_affected`. |
 
 When explanations tie, you get the one that cuts off the least. An alternative is a node that isn't
 cut off, and would cost just the same to blame in place of any faults beneath it. A tie is the
-branch under a highest alternative. Only exactly equal totals tie, so coarser costs give more
-alternatives.
+branch that starts at an alternative with no other above it. Only exactly equal totals tie, so
+coarser costs give more alternatives.
 
 A node that was found broken is a fault, unless a node above it was found broken too, is certainly
 out, or explains the reports for less. It needs repair in any case, so a tie's `faults` leave it
@@ -105,7 +105,7 @@ A call that's refused gives no answer for any part of the tree.
 | Error | When you get it |
 |-|-|
 | `TreeError` | A name is repeated, a parent is unknown, or the supply runs in a loop. |
-| `SilenceError` | An exception is about an unknown node, or about the same node as an earlier one, whatever its cost. The first such exception is named by its index, before any report is checked. |
+| `SilenceError` | An exception is about an unknown node (`:unknown_exception`), or about the same node as an earlier one, whatever its cost (`:repeated_exception`). The first such exception is named by its index, before any report is checked. |
 | `ReportError` | A report is about an unknown node, and the first such report is named. Failing that, a node is certainly working at or beneath a certain outage, and each contradicted report is named in a pair. |
 
 ## Counting silence
@@ -184,8 +184,8 @@ its claims.
 - `source`, `outage`, `exception` and the like make the records that they should, and a cost that
   may be missing doesn't compile in a report.
 - The errors are worded as they should be.
-- `affected()`, `alternatives()` and `repairs()` come in the order given above. The order of the
-  diagnosis's own fields is proved.
+- `affected()`, `alternatives()` and `repairs()` come in the order given above. The order of
+  `faults`, `doubted`, `ties` and the lists inside them is proved.
 - Reordering the exceptions leaves the whole diagnosis the same.
 - Finding a node broken gives the same diagnosis or refusal as a certain outage would on a tree
   where that node costs 0, apart from the faults listing it and the ties leaving it out.
